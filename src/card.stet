@@ -1,0 +1,55 @@
+// Playing cards, and how they're written.
+
+pub table Rank | symbol: Str {
+  ace          | "A"
+  two          | "2"
+  three        | "3"
+  four         | "4"
+  five         | "5"
+  six          | "6"
+  seven        | "7"
+  eight        | "8"
+  nine         | "9"
+  ten          | "10"
+  jack         | "J"
+  queen        | "Q"
+  king         | "K"
+}
+
+pub table Suit | symbol: Str {
+  clubs        | "C"
+  hearts       | "H"
+  spades       | "S"
+  diamonds     | "D"
+}
+
+pub type Card = suited(Rank, Suit) | joker
+
+// The short form, such as 10H.
+pub fn Card.code(self) -> Text {
+  match self {
+    :suited(rank, suit) => "{rank.symbol}{suit.symbol}"
+    :joker => "JK"
+  }
+}
+
+// The form for messages, such as "the ten of hearts (10H)".
+pub fn Card.full_name(self) -> Text {
+  match self {
+    :suited(rank, suit) => "the {rank.name} of {suit.name} ({@code()})"
+    :joker => "a joker ({@code()})"
+  }
+}
+
+// Reads a card's code in either case. Magicians often write a ten as T, so that's accepted too.
+pub fn Card.from_code(word: Str) -> Card? {
+  code = word.upper_ascii()
+  if code == "JK" { return Card.joker }
+
+  suit = try Suit.all.first_where(each_suit => code.ends_with(each_suit.symbol))
+  symbol = code.trim_suffix(suit.symbol)
+  if symbol == "T" { return Card.suited(:ten, suit) }
+
+  rank = try Rank.all.first_where(each_rank => each_rank.symbol == symbol)
+  Card.suited(rank, suit)
+}
