@@ -10,6 +10,14 @@ pub type Step = cut(Count) | turn_over(Count) | show(Reveal)
 // Either facing will do if there's none here.
 pub data Reveal { position: Count, card: Card, facing: Facing? = none }
 
+// A step, with its line number and its words in the script.
+pub data Line { number: Int, text: Text, step: Step }
+
+pub data Trick { start: Deck, lines: List<Line> }
+
+// Where a trick went wrong. `at` is an index into its lines.
+pub data Stop { at: Size, fault: Fault }
+
 // Why a step doesn't work.
 pub type Fault =
   | packet_too_large(count: Count)
@@ -68,6 +76,43 @@ spec fn other_side_up(placed: Placed) -> Placed {
       :up => :down
     },
   }
+}
+
+// The cards after the trick's first `count` steps.
+spec fn cards_after(trick: Trick, count: Int) -> [Placed] {
+  if count <= 0 or count > trick.lines.size { return trick.start.cards }
+  after_step(cards_after(trick, count - 1), trick.lines[count - 1].step)
+}
+
+spec fn first_steps_work(trick: Trick, count: Int) -> Bool {
+  every at, line in trick.lines {
+    if at < count { works(cards_after(trick, at), line.step) }
+  }
+}
+
+// Does the steps in order, and passes the deck to `watch` after each one that works. Returns none
+// if they all do.
+pub fn Trick.rehearse<E>(self, watch: fn(Line, Deck) fails E) -> Stop? {
+  // A trick passes exactly when every move is possible and every reveal is right.
+  claim if succeeds { (result is none) == first_steps_work(self, @lines.size) }
+
+  // Otherwise it stops at the first step that doesn't work, for a reason that's true.
+  claim if succeeds and result is some(stop) {
+    stop.at < @lines.size
+      and first_steps_work(self, stop.at)
+      and not works(cards_after(self, stop.at), @lines[stop.at].step)
+      and explains(stop.fault, cards_after(self, stop.at), @lines[stop.at].step)
+  }
+
+  var deck = copy @start
+  for at, line in @lines {
+    invariant deck.cards == cards_after(self, at) and first_steps_work(self, at)
+
+    if perform(edit deck, line.step) is some(fault) { return Stop { at, fault } }
+    watch(line, deck)
+  }
+
+  none
 }
 
 // Does a step, or returns its fault and leaves the deck as it was.

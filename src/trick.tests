@@ -29,3 +29,23 @@ test "a reveal checks the facing if it gives one" {
 test "a reveal can't reach below the deck" {
   expect fault_of(:show(Reveal { position: 3, card: king.card })) == :past_the_bottom(3)
 }
+
+// Rehearses steps on an ace and a king, and returns each deck that was seen, and how it ended.
+fn rehearsal(steps: [Step]) -> (List<List<Placed>>, Stop?) {
+  lines = steps.map(step => Line { number: 1, text: "", step })
+  var seen = List<List<Placed>>()
+  stop = Trick { start: Deck([ace, king]), lines }.rehearse((_, deck) => seen.push(deck.cards))
+  (seen, stop)
+}
+
+test "each step sees the deck that the last one left" {
+  (seen, stop) = rehearsal([:cut(1), :show(Reveal { position: 1, card: king.card }), :cut(1)])
+  expect seen == [[king, ace], [king, ace], [ace, king]]
+  expect stop is none
+}
+
+test "a trick stops at its first fault" {
+  (seen, stop) = rehearsal([:cut(1), :cut(3), :cut(1), :cut(4)])
+  expect seen == [[king, ace]]
+  expect stop == Stop { at: 1, fault: :packet_too_large(3) }
+}
