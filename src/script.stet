@@ -1,0 +1,108 @@
+// Reads the notation. README.md describes it.
+import unicode
+import ./card { Card }
+import ./deck { Deck, Facing, Placed }
+import ./trick { Count, Line, Reveal, Step, Trick }
+
+pub type ScriptError = malformed(line_number: Int, reason: Text) | no_deck
+
+// What's wrong with a line.
+type Mistake { reason: Text }
+
+// Reads a whole script, or fails at its first malformed line.
+pub fn parse(source: [u8]) -> Trick {
+  var cards = List<Placed>(), lines = List<Line>()
+  for index, text in plain_text(source).lines() {
+    number = index + 1
+    words = unicode.words(text.cut('#').0)
+    first = words.first() else continue
+    {
+      if first.lower_ascii() == "deck" {
+        if not lines.is_empty() { refuse("the whole deck has to come before the first step") }
+        cards.append(parse_deck(words[1..]))
+      } else {
+        deck_size = Count.of(cards.size)
+          else refuse("expected the deck first, as in `deck AS 2H 3C`, but found `{first}`")
+        step = parse_step(first, words[1..], deck_size)
+        lines.push(Line { number, text: words.join(" "), step })
+      }
+    } catch Mistake { reason } {
+      fail ScriptError.malformed(number, reason)
+    }
+  }
+
+  if cards.is_empty() { fail ScriptError.no_deck }
+  Trick { start: Deck(cards), lines }
+}
+
+// Evens out what editors differ on. A lone CR has to end a line, or a comment would hide the steps
+// after it. A byte that isn't UTF-8 is harmless in a comment, and makes any other word a mistake.
+fn plain_text(source: [u8]) -> Text {
+  source.utf8_lossy().trim_prefix("\u{FEFF}").replace("\r\n", "\n").replace("\r", "\n")
+}
+
+fn refuse(reason: Str) -> never { fail Mistake { reason } }
+
+fn parse_deck(words: [Str]) -> List<Placed> {
+  if words.is_empty() { refuse("a deck needs cards, as in `deck AS 2H 3C`") }
+  words.map(word => {
+    (card, facing) = parse_card(word)
+    Placed { card, facing: facing else :down }
+  })
+}
+
+// No move changes the deck's size, so `all` and `bottom` can be turned into numbers here.
+fn parse_step(keyword: Str, operands: [Str], deck_size: Count) -> Step {
+  match keyword.lower_ascii() {
+    "cut" => {
+      [count] = operands else refuse("a cut takes one number, as in `cut 3`")
+      :cut(parse_count(count, "a number of cards"))
+    }
+    "turnover" => {
+      [count] = operands else refuse("a turnover takes one number or `all`, as in `turnover 3`")
+      if count.lower_ascii() == "all" { return :turn_over(deck_size) }
+      :turn_over(parse_count(count, "a number of cards or `all`"))
+    }
+    "reveal" => {
+      [position, word] =
+        operands else refuse("a reveal takes a position and a card, as in `reveal 3 QH`")
+      (card, facing) = parse_card(word)
+      :show(Reveal { position: parse_position(position, deck_size), card, facing })
+    }
+    else => refuse("expected deck, cut, turnover or reveal, but found `{keyword}`")
+  }
+}
+
+fn parse_position(word: Str, deck_size: Count) -> Count {
+  match word.lower_ascii() {
+    "top" => 1
+    "bottom" => deck_size
+    else => parse_count(word, "a position, `top` or `bottom`")
+  }
+}
+
+fn parse_count(word: Str, expected: Str) -> Count {
+  if not word.bytes.all(byte => byte.is_digit()) {
+    refuse("expected {expected}, but found `{word}`")
+  }
+
+  number = word.to_int() else refuse("{word} is more cards than the deck holds")
+  Count.of(number) else refuse("cards are counted from 1, so {word} is too small")
+}
+
+// Takes the mark for a facing off a word, if it has one.
+fn split_facing(word: Str) -> (Facing?, Str) {
+  if word.strip_prefix("^") is some(code) { return (:up, code) }
+  if word.strip_prefix("[") is some(rest) and rest.strip_suffix("]") is some(code) {
+    return (:down, code)
+  }
+
+  (none, word)
+}
+
+fn parse_card(word: Str) -> (Card, Facing?) {
+  (facing, code) = split_facing(word)
+  card =
+    Card.from_code(code) else refuse("expected a card, such as AS, 10H or JK, but found `{word}`")
+  (card, facing)
+}

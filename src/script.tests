@@ -1,0 +1,95 @@
+import tasks
+
+const ace = Card.suited(:ace, :spades)
+
+fn steps_of(source: Str) -> List<Step> { parse(source).lines.map(line => line.step) }
+
+// Why a line is refused, when it follows a deck.
+fn reason_for(line: Str) -> Text {
+  _ = parse("deck AS 2S\n{line}") catch e {
+    :malformed(2, reason) = e else panic("refused, but not at line 2")
+    return reason
+  }
+
+  "accepted"
+}
+
+test "a deck may take several lines, and its cards are face down unless they're marked" {
+  expect parse("deck AS ^jk\ndeck [AS]").start.cards == [
+    Placed { card: ace, facing: :down },
+    Placed { card: :joker, facing: :up },
+    Placed { card: ace, facing: :down },
+  ]
+}
+
+test "each kind of step, in either case" {
+  expect steps_of("DECK AS 2S 3S\ncut 2\nTurnover 1\nturnover ALL")
+    == [:cut(2), :turn_over(1), :turn_over(3)]
+  expect steps_of("deck AS 2S 3S\nreveal 2 AS\nreveal top ^AS\nreveal bottom [as]") == [
+    :show(Reveal { position: 2, card: ace }),
+    :show(Reveal { position: 1, card: ace, facing: :up }),
+    :show(Reveal { position: 3, card: ace, facing: :down }),
+  ]
+}
+
+test "comments and blank lines are counted, however lines end" {
+  source = ["\u{FEFF}deck AS # one card", "", "# cut 5", " cut\t\u{A0}1# again"]
+  expect parse(source.join(each("\n", "\r\n", "\r"))).lines
+    == [Line { number: 4, text: "cut 1", step: :cut(1) }]
+}
+
+test "a comment needn't be UTF-8" {
+  expect parse(concat(["deck AS # caf", [u8(0xE9)], "\ncut 1"])).lines.size == 1
+}
+
+test "the deck comes first" {
+  expect parse(each("", "# only a comment\n")) fails :no_deck
+  expect parse("cut 1\ndeck AS") fails :malformed(
+    1,
+    "expected the deck first, as in `deck AS 2H 3C`, but found `cut`",
+  )
+  expect parse("deck AS\ncut 1\ndeck 2S") fails :malformed(
+    3,
+    "the whole deck has to come before the first step",
+  )
+}
+
+test "a line with the wrong words says how to write it" {
+  expect reason_for("shuffle 2") == "expected deck, cut, turnover or reveal, but found `shuffle`"
+  expect reason_for("deck") == "a deck needs cards, as in `deck AS 2H 3C`"
+  expect reason_for(each("cut", "cut 1 2")) == "a cut takes one number, as in `cut 3`"
+  expect reason_for(each("turnover", "turnover 1 2"))
+    == "a turnover takes one number or `all`, as in `turnover 3`"
+  expect reason_for(each("reveal AS", "reveal 1 AS up"))
+    == "a reveal takes a position and a card, as in `reveal 3 QH`"
+}
+
+test "a bad number is refused" {
+  word = each("-1", "+1", "1.5", "two")
+  expect reason_for("cut {word}") == "expected a number of cards, but found `{word}`"
+  expect reason_for("turnover {word}") == "expected a number of cards or `all`, but found `{word}`"
+  expect reason_for("reveal {word} AS")
+    == "expected a position, `top` or `bottom`, but found `{word}`"
+}
+
+test "a number out of range is refused" {
+  expect reason_for(each("cut 0", "turnover 0", "reveal 0 AS"))
+    == "cards are counted from 1, so 0 is too small"
+  expect reason_for("cut 18446744073709551617")
+    == "18446744073709551617 is more cards than the deck holds"
+}
+
+test "a bad card is refused" {
+  word = each("1S", "AS,", "[AS", "AS^", "^", "[]", "^[AS]")
+  expect reason_for(each("deck 3S {word}", "reveal 1 {word}"))
+    == "expected a card, such as AS, 10H or JK, but found `{word}`"
+}
+
+test "a damaged script is read or refused, with no panic or hang" (position: u16, new_byte: u8?) {
+  var source = copy "deck AS ^10H [JK] # x\ncut 2\nturnover all\nreveal bottom ^AS\n".bytes
+  index = Int(position) % source.size
+  if new_byte is some(byte) { source[index] = byte } else { source.truncate(index) }
+  tasks.isolated(limits: tasks.Limits { cpu: :total(1s), memory: 1 << 28 }, () => {
+    _ = parse(source) catch _ {}
+  })
+}
