@@ -1,0 +1,28 @@
+import ./card { Card }
+import ./script
+
+test "a spread has ten cards to a row, in columns, each with its facing" {
+  deck = script.parse("deck 10H ^2H 3H 4H 5H 6H 7H 8H 9H ^AH ^10S JK").start
+  expect spread(deck)
+    == "   1 | [10H] ^2H   [3H]  [4H]  [5H]  [6H]  [7H]  [8H]  [9H]  ^AH\n" + "  11 | ^10S  [JK]\n"
+}
+
+test "success says how many reveals were checked" {
+  expect success(script.parse("deck AS\ncut 1"))
+    == "Every move is possible, but there's no reveal to check.\n"
+  expect success(script.parse("deck AS\nreveal 1 AS")) == "The trick works: 1 reveal checked.\n"
+  expect success(script.parse("deck AS\nreveal 1 AS\ncut 1\nreveal 1 AS"))
+    == "The trick works: 2 reveals checked.\n"
+}
+
+test "each fault is explained" {
+  queen = Card.suited(:queen, :hearts)
+  expect explain(:packet_too_large(53), 52)
+    == "can't lift 53 cards, since the deck holds only 52 cards"
+  expect explain(:past_the_bottom(2), 1)
+    == "there's no position 2, since the deck holds only 1 card"
+  expect explain(:wrong_card(3, queen, :suited(:two, :clubs)), 52)
+    == "expected the queen of hearts (QH) at position 3, but found the two of clubs (2C)"
+  expect explain(:wrong_facing(3, :up, Placed { card: queen, facing: :down }), 52)
+    == "expected the queen of hearts (QH) to be face up at position 3, but it's face down"
+}
