@@ -53,3 +53,13 @@ pub fn Card.from_code(word: Str) -> Card? {
   rank = try Rank.all.first_where(each_rank => each_rank.symbol == symbol)
   Card.suited(rank, suit)
 }
+
+// The cards from `first` to `last`, counting up or down. Returns none unless they share a suit.
+pub fn run(first: Card, last: Card) -> List<Card>? {
+  (:suited(from, suit), :suited(to, last_suit)) = (first, last) else return none
+  if suit != last_suit { return none }
+
+  ranks = Rank.all[min(Int(from), Int(to))..=max(Int(from), Int(to))]
+  rising = ranks.map(rank => Card.suited(rank, suit))
+  if Int(from) <= Int(to) { rising } else { rising.reversed() }
+}

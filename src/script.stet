@@ -1,6 +1,6 @@
 // Reads the notation. README.md describes it.
 import unicode
-import ./card { Card }
+import ./card { Card, run }
 import ./deck { Deck, Facing, Placed }
 import ./trick { Count, Line, Reveal, Step, Trick }
 
@@ -45,10 +45,23 @@ fn refuse(reason: Str) -> never { fail Mistake { reason } }
 
 fn parse_deck(words: [Str]) -> List<Placed> {
   if words.is_empty() { refuse("a deck needs cards, as in `deck AS 2H 3C`") }
-  words.map(word => {
-    (card, facing) = parse_card(word)
-    Placed { card, facing: facing else :down }
+  words.flat_map(word => {
+    (cards, facing) = parse_cards(word)
+    cards.map(card => Placed { card, facing: facing else :down })
   })
+}
+
+// Reads one card, or a run such as AH..KH.
+fn parse_cards(word: Str) -> (List<Card>, Facing?) {
+  (facing, codes) = split_facing(word)
+  (from, some(to)) = codes.cut_text("..") else return ([parse_card(word).0], facing)
+  if Card.from_code(from) is some(first)
+      and Card.from_code(to) is some(last)
+      and run(first, last) is some(cards) {
+    return (cards, facing)
+  }
+
+  refuse("expected a run within one suit, such as AH..KH, but found `{word}`")
 }
 
 // No move changes the deck's size, so `all` and `bottom` can be turned into numbers here.

@@ -22,6 +22,17 @@ test "a deck may take several lines, and its cards are face down unless they're 
   ]
 }
 
+test "a run counts up or down, and one mark covers all of it" {
+  expect parse("deck 9H..QH ^3C..AC [KD..KD]").start.cards
+    == parse("deck 9H 10H JH QH ^3C ^2C ^AC KD").start.cards
+}
+
+test "a run stays within one suit" {
+  word = each("AH..KS", "JK..JK", "AH..", "..KH", "A..KH", "AH..5H..KH", "AH..^KH")
+  expect reason_for("deck {word}")
+    == "expected a run within one suit, such as AH..KH, but found `{word}`"
+}
+
 test "each kind of step, in either case" {
   expect steps_of("DECK AS 2S 3S\ncut 2\nTurnover 1\nturnover ALL")
     == [:cut(2), :turn_over(1), :turn_over(3)]
@@ -86,7 +97,7 @@ test "a bad card is refused" {
 }
 
 test "a damaged script is read or refused, with no panic or hang" (position: u16, new_byte: u8?) {
-  var source = copy "deck AS ^10H [JK] # x\ncut 2\nturnover all\nreveal bottom ^AS\n".bytes
+  var source = copy "deck AS ^10H [JK] 2C..5C # x\ncut 2\nturnover all\nreveal bottom ^AS\n".bytes
   index = Int(position) % source.size
   if new_byte is some(byte) { source[index] = byte } else { source.truncate(index) }
   tasks.isolated(limits: tasks.Limits { cpu: :total(1s), memory: 1 << 28 }, () => {
