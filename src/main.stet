@@ -6,6 +6,9 @@ import ./display
 import ./script
 import ./trick { Trick }
 
+// A reader such as `head` may stop early. As other commands do, this one then ends quietly.
+const closed_pipe_exit_code: u8 = 141
+
 // Checks a card trick, and prints the deck after each step. A script looks like this:
 //
 //     deck AS 2S ^QH 4S  # top card first, face down unless marked with ^
@@ -30,7 +33,10 @@ fn main() -> u8 {
     }
   }
 
-  check(trick) catch e { report(2, "the output is incomplete: {e}") }
+  check(trick) catch e {
+    if e.reason is :closed { return closed_pipe_exit_code }
+    report(2, "the output is incomplete: {e}")
+  }
 }
 
 fn check(trick: Trick) -> u8 {

@@ -75,10 +75,10 @@ test "the command line names the script" with scenarios {
   })
 }
 
-test "output that's lost isn't a pass" with scenarios {
+test "a reader that goes away ends the command with 141" with scenarios {
   with_tool(() => {
     process = start_command("trick")
     process.close_output()
-    expect process.wait_for_exit(1m) == 2
+    expect process.wait_for_exit(1m) == 141
   })
 }

@@ -32,6 +32,12 @@ expect_exit 1 sh -c '"$PROGRAM" fails 2>&1'
 tail -n 1 out > last
 expect_text last 'cardcheck: line 3:'
 
+# Output that's lost isn't a pass.
+if [ -c /dev/full ]; then
+  expect_exit 2 sh -c '"$PROGRAM" works > /dev/full'
+  expect_text err 'the output is incomplete'
+fi
+
 expect_exit 2 "$PROGRAM" missing
 expect_text err 'no such file or folder'
 
