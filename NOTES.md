@@ -21,3 +21,15 @@
 5. A malformed or impossible move is never skipped or guessed at. It fails at its line, and the
    error says why. A trick that works is never refused.
 6. The deck that's printed after a step is the real one: every card, in order, with its facing.
+
+## Other rules
+
+- The whole script is read before any step is done. So a malformed line is reported with no decks
+  printed, even if an earlier reveal is wrong.
+- Only the first fault is reported. Errors go to standard error, and no deck is printed for the step
+  that fails.
+- A script with no deck fails. One with no reveal passes, but says that there was none to check.
+- Positions count from the top of the deck as it's lying now, whichever way the cards face.
+- All jokers count as the same card.
+- A line may end with LF, CR LF or CR. A byte-order mark is ignored, and a comment needn't be UTF-8.
+- If the reader of the output stops early, as `head` does, the command ends quietly with 141.

@@ -2,6 +2,7 @@
 import server/scenarios { CommandResult, run_command, start_command }
 
 const legend = "The top card comes first. [AS] is face down, and ^AS is face up.\n\n"
+const cut_deeper: [u8] = embed "../examples/cut-deeper.trick"
 const three_cards = "deck AS 2S ^QH\n"
 const three_cards_shown = legend + "start: 3 cards\n  1 | [AS]  [2S]  ^QH\n\n"
 
@@ -19,6 +20,20 @@ test "a trick that works prints the deck after each step" with scenarios {
           + "line 5: reveal top [QH]\n  1 | [QH]  ^2S   [AS]\n\n"
           + "The trick works: 1 reveal checked.\n",
       }
+  })
+}
+
+test "the README's example works" with scenarios {
+  with_tool(() => {
+    expect run_command("-", input: cut_deeper) == CommandResult {
+      stdout: legend
+        + "start: 8 cards\n  1 | [QH]  [AS]  [2S]  [3S]  [4S]  [5S]  [6S]  [7S]\n\n"
+        + "line 4: turnover 3\n  1 | ^2S   ^AS   ^QH   [3S]  [4S]  [5S]  [6S]  [7S]\n\n"
+        + "line 5: turnover 5\n  1 | ^4S   ^3S   [QH]  [AS]  [2S]  [5S]  [6S]  [7S]\n\n"
+        + "line 6: cut 2\n  1 | [QH]  [AS]  [2S]  [5S]  [6S]  [7S]  ^4S   ^3S\n\n"
+        + "line 7: reveal top [QH]\n  1 | [QH]  [AS]  [2S]  [5S]  [6S]  [7S]  ^4S   ^3S\n\n"
+        + "The trick works: 1 reveal checked.\n",
+    }
   })
 }
 
