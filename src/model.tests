@@ -1,47 +1,70 @@
-// Compares the whole command with a model that handles one card at a time, as a hand would. The
-// model is written from the spec and README.md, and shares no code with the program.
-import server/scenarios { CommandResult, run_command }
-import ./main
+// A model of the whole command, which says what it should do with any bytes at all. It looks words
+// up in a list of all that the notation allows, and handles one card at a time, as a hand would.
+// It's written from the spec, README.md and NOTES.md, and shares no code with the program.
+import system
+import server/scenarios { CommandResult }
 
-// There are few cards, so that decks have duplicates and a guess is often right.
-table Sample | code: Str | words: Str {
-  ace        | "AS"      | "the ace of spades"
-  ten        | "10H"     | "the ten of hearts"
-  seven      | "7D"      | "the seven of diamonds"
-  king       | "KC"      | "the king of clubs"
-  joker      | "JK"      | "a joker"
+pub const ranks: List<Text> = ["A", "2", "3", "4", "5", "6", "7", "8", "9", "10", "J", "Q", "K"]
+pub const suits: List<Text> = ["S", "H", "D", "C"]
+const rank_names = "ace two three four five six seven eight nine ten jack queen king"
+const suit_names = "spades hearts diamonds clubs"
+
+pub data Held { code: Text, is_up: Bool }
+
+// What a word such as ^2S..5S stands for.
+data Meaning { codes: List<Text>, is_up: Bool? }
+
+const dictionary: Map<Text, Meaning> = every_card_word()
+
+fn every_card_word() -> Map<Text, Meaning> {
+  var spellings = Map.of_pairs([("T", 9)]), unmarked = Map<Text, List<Text>>()
+  for at, rank in ranks { spellings[rank] = at }
+
+  unmarked["JK"] = ["JK"]
+  for suit in suits {
+    for first, from in spellings {
+      unmarked[first + suit] = [ranks[from] + suit]
+      for last, to in spellings {
+        unmarked["{first}{suit}..{last}{suit}"] =
+          List.filled_by((to - from).abs() + 1, at => ranks[from + at * (to - from).sign()] + suit)
+      }
+    }
+  }
+
+  var words = Map<Text, Meaning>()
+  for word, codes in unmarked {
+    for is_up in [none, some(true), some(false)] {
+      words[written(word, is_up)] = Meaning { codes, is_up }
+    }
+  }
+
+  words
 }
 
-data Held { sample: Sample, is_up: Bool }
-
-// `peek` reveals the card that's really there, so that tricks often run to their end.
-type Action = cut(u8) | turnover(u8) | peek(u8) | guess(u8, Sample, is_up: Bool?) | comment
-
-// What the script says so far, and what the command should do with it.
-type Model {
-  hand: List<Held>,
-  script: List<Text>,
-  stdout: Text,
-  error: Text? = none,
-  reveals: Int = 0,
-}
-
-fn written(sample: Sample, is_up: Bool?) -> Text {
+pub fn written(word: Str, is_up: Bool?) -> Text {
   match is_up {
-    none => "{sample.code}"
-    some(true) => "^{sample.code}"
-    some(false) => "[{sample.code}]"
+    none => "{word}"
+    some(true) => "^{word}"
+    some(false) => "[{word}]"
   }
 }
 
-fn named(sample: Sample) -> Text { "{sample.words} ({sample.code})" }
+fn named(code: Str) -> Text {
+  for rank_at, rank in rank_names.words().list() {
+    for suit_at, suit in suit_names.words().list() {
+      if ranks[rank_at] + suits[suit_at] == code { return "the {rank} of {suit} ({code})" }
+    }
+  }
+
+  "a joker ({code})"
+}
 
 fn side(is_up: Bool) -> Str {
   if is_up { "face up" } else { "face down" }
 }
 
 fn counted(count: Int, noun: Str) -> Text {
-  if count == 1 { "1 {noun}" } else { "{count} {noun}s" }
+  if count == 1 { "1 {noun}" } else { "{count.with_commas()} {noun}s" }
 }
 
 fn picture(hand: [Held]) -> Text {
@@ -51,24 +74,81 @@ fn picture(hand: [Held]) -> Text {
       text += "  " + "{at + 1}".pad_start("{hand.size}".size) + " | "
     }
 
-    cell = written(held.sample, held.is_up)
+    cell = written(held.code, held.is_up)
     text += if at % 10 == 9 or at == hand.size - 1 { cell + "\n" } else { cell.pad_end(6) }
   }
 
   text + "\n"
 }
 
-fn Model.new(hand: [Held]) -> Model {
-  Model {
-    hand,
-    script: ["deck " + hand.map(held => written(held.sample, held.is_up)).join(" ")],
-    stdout: "The top card comes first. [AS] is face down, and ^AS is face up.\n\n"
-      + "start: {counted(hand.size, "card")}\n{picture(hand)}",
+// The words of each line, found a character at a time.
+fn words_by_line(source: [u8]) -> List<List<Text>> {
+  var lines = List<List<Text>>(), words = List<Text>(), word = ""
+  var is_comment = false, previous = Char(' ')
+  text = source.utf8_lossy().trim_prefix("\u{FEFF}") + "\n"
+  for char in text.chars {
+    if char == '#' { is_comment = true }
+    if not is_comment and not char.is_space() {
+      word.push_char(char)
+    } else if word != "" {
+      words.push(replace(edit word, ""))
+    }
+
+    if char == '\r' or (char == '\n' and previous != '\r') {
+      lines.push(replace(edit words, []))
+      is_comment = false
+    }
+
+    previous = char
   }
+
+  lines
 }
 
-// Reaches every card, and one past the bottom.
-fn Model.number(self, drawn: u8) -> Int { Int(drawn) % (@hand.size + 1) + 1 }
+type Malformed { reason: Text }
+
+fn malformed(reason: Str) -> never { fail Malformed { reason } }
+
+fn number(word: Str, expected: Str) -> Int {
+  if word.trim_chars(ascii_set("0123456789")) != "" {
+    malformed("expected {expected}, but found `{word}`")
+  }
+
+  var value: i128 = 0
+  for digit in word.bytes {
+    value = value * 10 + i128(digit - '0')
+    if value > Int.max_value() { malformed("{word} is more cards than the deck holds") }
+  }
+
+  if value == 0 {
+    malformed("cards are counted from 1, so {word} is too small")
+  }
+
+  Int(value)
+}
+
+fn one_card(word: Str) -> Meaning {
+  if not word.contains("..") and dictionary.get(word.upper_ascii()) is some(card) { return card }
+  malformed("expected a card, such as AS, 10H or JK, but found `{word}`")
+}
+
+fn card_or_run(word: Str) -> Meaning {
+  if not word.contains("..") { return one_card(word) }
+  dictionary.get(word.upper_ascii())
+    else malformed("expected a run within one suit, such as AH..KH, but found `{word}`")
+}
+
+// What has come of the script so far.
+pub type Model {
+  pub readonly hand: List<Held> = [],
+  start: List<Held> = [],
+  has_begun: Bool = false,
+  shown: Text = "",
+  error: Text? = none,
+  reveals: Int = 0,
+}
+
+pub fn Model.new() -> Model { Model {} }
 
 fn Model.only_holds(self) -> Text { "since the deck holds only {counted(@hand.size, "card")}" }
 
@@ -85,65 +165,97 @@ fn Model.lift(edit self, count: Int, is_turnover: Bool) -> Text? {
   none
 }
 
-fn Model.look(edit self, position: Int, sample: Sample, is_up: Bool?) -> Text? {
+fn Model.look(edit self, position: Int, code: Str, is_up: Bool?) -> Text? {
   @reveals += 1
   if position > @hand.size { return "there's no position {position}, {@only_holds()}" }
 
   held = @hand[position - 1]
-  if held.sample != sample {
-    return "expected {named(sample)} at position {position}, but found {named(held.sample)}"
+  if held.code != code {
+    return "expected {named(code)} at position {position}, but found {named(held.code)}"
   }
 
   if is_up != (not held.is_up) { return none }
-  "expected {named(sample)} to be {side(not held.is_up)} at position {position}, "
+  "expected {named(code)} to be {side(not held.is_up)} at position {position}, "
     + "but it's {side(held.is_up)}"
 }
 
-fn Model.act(edit self, action: Action) {
-  (line, error) = match action {
-    :cut(drawn) => ("cut {@number(drawn)}", @lift(@number(drawn), false))
-    :turnover(drawn) => ("turnover {@number(drawn)}", @lift(@number(drawn), true))
-    :peek(drawn) => {
-      at = Int(drawn) % @hand.size
-      Held { sample, is_up } = @hand[at]
-      ("reveal {at + 1} {written(sample, is_up)}", @look(at + 1, sample, is_up))
+// Returns why the step doesn't work, if it's well formed and doesn't.
+fn Model.step(edit self, words: [Text]) -> Text? {
+  match words.map(word => word.upper_ascii()) {
+    ["CUT", _] => @lift(number(words[1], "a number of cards"), false)
+    ["CUT", ..] => malformed("a cut takes one number, as in `cut 3`")
+    ["TURNOVER", "ALL"] => @lift(@hand.size, true)
+    ["TURNOVER", _] => @lift(number(words[1], "a number of cards or `all`"), true)
+    ["TURNOVER", ..] => malformed("a turnover takes one number or `all`, as in `turnover 3`")
+    ["REVEAL", place, _] => {
+      card = one_card(words[2])
+      position = match place {
+        "TOP" => 1
+        "BOTTOM" => @hand.size
+        else => number(words[1], "a position, `top` or `bottom`")
+      }
+
+      @look(position, card.codes[0], card.is_up)
     }
-    :guess(drawn, sample, is_up) =>
-      ("reveal {@number(drawn)} {written(sample, is_up)}", @look(@number(drawn), sample, is_up))
-    :comment => {
-      @script.push("# cut 1")
-      return
-    }
+    ["REVEAL", ..] => malformed("a reveal takes a position and a card, as in `reveal 3 QH`")
+    else => malformed("expected deck, cut, turnover or reveal, but found `{words[0]}`")
+  }
+}
+
+fn Model.add_cards(edit self, words: [Text]) {
+  if @has_begun {
+    malformed("the whole deck has to come before the first step")
   }
 
-  @script.push(line)
+  if words.is_empty() { malformed("a deck needs cards, as in `deck AS 2H 3C`") }
+  for word in words {
+    meaning = card_or_run(word)
+    for code in meaning.codes { @hand.push(Held { code, is_up: meaning.is_up == true }) }
+  }
+
+  @start = @hand
+}
+
+pub fn Model.read_line(edit self, line_number: Int, words: [Text]) {
+  if words.is_empty() { return }
+  if words[0].upper_ascii() == "DECK" { return @add_cards(words[1..]) }
+  if @hand.is_empty() {
+    malformed("expected the deck first, as in `deck AS 2H 3C`, but found `{words[0]}`")
+  }
+
+  @has_begun = true
+  error = @step(words)
   if @error is not none { return }
   if error is some(reason) {
-    @error = "cardcheck: line {@script.size}: {reason}\n"
+    @error = "line {line_number}: {reason}"
   } else {
-    @stdout += "line {@script.size}: {line}\n{picture(@hand)}"
+    @shown += "line {line_number}: {words.join(" ")}\n{picture(@hand)}"
   }
 }
 
-fn Model.outcome(self) -> CommandResult {
-  if @error is some(stderr) {
-    return CommandResult { exit_code: 1, stdout: @stdout, stderr }
+fn rejection(error: Str, stdout: Str = "") -> CommandResult {
+  CommandResult { exit_code: 1, stdout, stderr: "cardcheck: {system.unquoted_line(error)}\n" }
+}
+
+pub fn outcome_of(source: [u8]) -> CommandResult {
+  var model = Model()
+  for at, words in words_by_line(source) {
+    model.read_line(at + 1, words) catch e { return rejection("line {at + 1}: {e.reason}") }
   }
 
-  verdict = if @reveals == 0 {
+  if model.start.is_empty() {
+    return rejection("the script has no deck. Begin it with a line such as `deck AS 2H 3C`")
+  }
+
+  stdout = "The top card comes first. [AS] is face down, and ^AS is face up.\n\n"
+    + "start: {counted(model.start.size, "card")}\n{picture(model.start)}{model.shown}"
+  if model.error is some(error) { return rejection(error, stdout) }
+
+  verdict = if model.reveals == 0 {
     "Every move is possible, but there's no reveal to check.\n"
   } else {
-    "The trick works: {counted(@reveals, "reveal")} checked.\n"
+    "The trick works: {counted(model.reveals, "reveal")} checked.\n"
   }
 
-  CommandResult { stdout: @stdout + verdict }
-}
-
-test "the command does what a hand would" (top: Held, rest: List<Held>, actions: List<Action>)
-    with scenarios {
-  var model = Model([top] + rest)
-  for action in actions { model.act(action) }
-  scenarios.run(main.main, autostart: false, () => {
-    expect run_command("-", input: model.script.join("\n")) == model.outcome()
-  })
+  CommandResult { stdout: stdout + verdict }
 }
