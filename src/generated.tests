@@ -1,54 +1,194 @@
 // Compares the whole command with the model in model.tests, on generated and damaged scripts.
 import server/scenarios { run_command }
 import ./main
-import ./model { Model, outcome_of, written }
+import ./model { Model, outcome_of, ranks, suits, written }
 
 fn expect_agreement(source: [u8]) { expect run_command("-", input: source) == outcome_of(source) }
 
-// There are few cards, so that decks have duplicates and a guess is often right.
-table Sample | code: Str {
-  ace        | "AS"
-  ten        | "10H"
-  seven      | "7D"
-  king       | "KC"
-  joker      | "JK"
-}
+type RankAt = Int where 0 <= it < 13
+type SuitAt = Int where 0 <= it < 4
 
-data Dealt { sample: Sample, is_up: Bool }
+// `again` is a card that's already in the deck, so that decks have duplicates and a guess is often
+// right.
+type Pick = suited(RankAt, SuitAt) | joker | again(u8)
+
+type Dealt = one(Pick, is_up: Bool?) | run(RankAt, RankAt, SuitAt, is_up: Bool?)
+type DeckLine = List<Dealt> where it.size > 0
+type Place = top | bottom | numbered(u16)
 
 // `peek` reveals the card that's really there, so that tricks often run to their end.
-type Action = cut(u8) | turnover(u8) | peek(u8) | guess(u8, Sample, is_up: Bool?) | comment
+type Action =
+  | cut(u16)
+  | turnover(u16)
+  | turnover_all
+  | peek(Place, is_marked: Bool)
+  | guess(Place, Pick, is_up: Bool?)
+  | nothing
+
+table Gap  | text: Str {
+  space    | " "
+  tab      | "\t"
+  wide     | "   "
+  no_break | "\u{A0}"
+}
+
+table Ending | text: Str {
+  lf         | "\n"
+  cr_lf      | "\r\n"
+  cr         | "\r"
+}
+
+type Capitals = usual | upper | lower
+
+// How a line is typed, which mustn't change its meaning.
+data Style {
+  capitals: Capitals,
+  gap: Gap,
+  is_indented: Bool,
+  has_t_for_ten: Bool,
+  has_comment: Bool,
+  ending: Ending,
+}
+
+fn Style.typed(self, line: Str) -> Text {
+  var text = if @is_indented { " {line}" } else { "{line}" }
+  if @has_t_for_ten {
+    for suit in suits { text = text.replace("10{suit}", "T{suit}") }
+  }
+
+  if @has_comment { text += "# cut 1" }
+  text = text.replace(" ", @gap.text) + @ending.text
+  match @capitals {
+    :usual => text
+    :upper => text.upper_ascii()
+    :lower => text.lower_ascii()
+  }
+}
 
 // A script that's being written. The model follows along, to say where the cards are.
 type Draft { lines: List<Text> = [], model: Model = Model() }
 
-fn Draft.add(edit self, line: Str) {
-  @lines.push(line)
+fn Draft.add(edit self, line: Str, style: Style) {
+  @lines.push(style.typed(line))
   @model.read_line(@lines.size, line.words().map(word => "{word}"))
 }
 
 // Reaches every card, and one past the bottom.
-fn Draft.number(self, drawn: u8) -> Int { Int(drawn) % (@model.hand.size + 1) + 1 }
+fn Draft.number(self, drawn: u16) -> Int { Int(drawn) % (@model.hand.size + 1) + 1 }
 
-fn Draft.act(edit self, action: Action) {
-  match action {
-    :cut(drawn) => @add("cut {@number(drawn)}")
-    :turnover(drawn) => @add("turnover {@number(drawn)}")
-    :peek(drawn) => {
-      at = Int(drawn) % @model.hand.size
-      @add("reveal {at + 1} {written(@model.hand[at].code, @model.hand[at].is_up)}")
-    }
-    :guess(drawn, sample, is_up) => @add("reveal {@number(drawn)} {written(sample.code, is_up)}")
-    :comment => @lines.push("# cut 1")
+fn Draft.code(self, pick: Pick) -> Text {
+  match pick {
+    :suited(rank, suit) => ranks[rank] + suits[suit]
+    :again(drawn) if not @model.hand.is_empty() => @model.hand[Int(drawn) % @model.hand.size].code
+    :again(_) | :joker => "JK"
   }
 }
 
-test "the command does what a hand would" (top: Dealt, rest: List<Dealt>, actions: List<Action>)
-    with scenarios {
+fn Draft.word(self, dealt: Dealt) -> Text {
+  match dealt {
+    :one(pick, is_up) => written(@code(pick), is_up)
+    :run(from, to, suit, is_up) =>
+      written("{@code(:suited(from, suit))}..{@code(:suited(to, suit))}", is_up)
+  }
+}
+
+// A place's word and its position, which is at most `limit`.
+fn Draft.place(self, place: Place, limit: Int) -> (Text, Int) {
+  match place {
+    :top => ("top", 1)
+    :bottom => ("bottom", @model.hand.size)
+    :numbered(drawn) => ("{Int(drawn) % limit + 1}", Int(drawn) % limit + 1)
+  }
+}
+
+fn Draft.line(self, action: Action) -> Text {
+  hand = @model.hand
+  match action {
+    :cut(drawn) => "cut {@number(drawn)}"
+    :turnover(drawn) => "turnover {@number(drawn)}"
+    :turnover_all => "turnover all"
+    :peek(place, is_marked) => {
+      (word, position) = @place(place, hand.size)
+      held = hand[position - 1]
+      "reveal {word} {if is_marked { written(held.code, held.is_up) } else { held.code }}"
+    }
+    :guess(place, pick, is_up) =>
+      "reveal {@place(place, hand.size + 1).0} {written(@code(pick), is_up)}"
+    :nothing => ""
+  }
+}
+
+// A script that's well formed, though its trick may not work.
+data Plan { deck: List<(DeckLine, Style)>, actions: List<(Action, Style)> }
+  where 1 <= deck.size <= 4
+
+fn Plan.lines(self) -> List<Text> {
   var draft = Draft {}
-  draft.add("deck " + ([top] + rest).map(card => written(card.sample.code, card.is_up)).join(" "))
-  for action in actions { draft.act(action) }
-  scenarios.run(main.main, autostart: false, () => expect_agreement(draft.lines.join("\n")))
+  for (cards, style) in @deck {
+    draft.add("deck " + cards.map(dealt => draft.word(dealt)).join(" "), style)
+  }
+
+  for (action, style) in @actions { draft.add(draft.line(action), style) }
+  draft.lines
+}
+
+test "the command does what a hand would" (plan: Plan, has_byte_order_mark: Bool) with scenarios {
+  source = (if has_byte_order_mark { "\u{FEFF}" } else { "" }) + plan.lines().join("")
+  expect outcome_of(source).stdout != ""
+  scenarios.run(main.main, autostart: false, () => expect_agreement(source))
+}
+
+const malformed_lines: List<Text> = [
+  "shuffle",
+  "revael 1 AS",
+  "reveal1 AS",
+  "AS",
+  "decks AS",
+  "deck",
+  "deck AS 1S",
+  "deck AH..KS",
+  "deck JK..JK",
+  "deck [AS]..[KS]",
+  "cut",
+  "cut 0",
+  "cut -1",
+  "cut all",
+  "cut top",
+  "cut 1 1",
+  "cut 9223372036854775808",
+  "cut 1 reveal 1 AS",
+  "turnover",
+  "turnover 00",
+  "turnover +1",
+  "turnover bottom",
+  "turnover all 1",
+  "turn over 1",
+  "reveal",
+  "reveal AS",
+  "reveal AS 1",
+  "reveal 0 AS",
+  "reveal all AS",
+  "reveal 1 AS..AS",
+  "reveal 1 [AS",
+  "reveal 1 ^[AS]",
+  "reveal top AS 2S",
+  "reveal 1 #AS",
+]
+
+test "a malformed line fails at its line, wherever it is" (plan: Plan, place: u16, style: Style)
+    with scenarios {
+  lines = plan.lines()
+  at = Int(place) % (lines.size + 1)
+  scenarios.run(main.main, autostart: false, () => {
+    for line in malformed_lines {
+      // The space keeps a CR from joining with the LF of an empty line after it.
+      source = (lines[..at] + [style.typed(line)] + lines[at..]).join(" ")
+      outcome = run_command("-", input: source)
+      expect outcome.exit_code == 1 and outcome.stdout == ""
+      expect outcome.stderr.starts_with("cardcheck: line {at + 1}: ")
+      expect outcome == outcome_of(source)
+    }
+  })
 }
 
 // A trick that works, and has every part of the notation.
