@@ -32,10 +32,11 @@ table Gap  | text: Str {
   no_break | "\u{A0}"
 }
 
-table Ending | text: Str {
-  lf         | "\n"
-  cr_lf      | "\r\n"
-  cr         | "\r"
+table Ending  | text: Str {
+  lf          | "\n"
+  cr_lf       | "\r\n"
+  cr          | "\r"
+  soft_return | "\u{2028}"
 }
 
 type Capitals = usual | upper | lower

@@ -49,6 +49,18 @@ test "a wrong reveal fails at its line, and names both cards" with scenarios {
   })
 }
 
+test "a comment can't hide the next line's reveal, however its own line ends" with scenarios {
+  ending = each("\n", "\r\n", "\r", "\u{B}", "\u{C}", "\u{85}", "\u{2028}", "\u{2029}")
+  with_tool(() => {
+    expect run_command("-", input: three_cards + "# now{ending}reveal 1 QH") == CommandResult {
+      exit_code: 1,
+      stdout: three_cards_shown,
+      stderr: "cardcheck: line 3: expected the queen of hearts (QH) at position 1, "
+        + "but found the ace of spades (AS)\n",
+    }
+  })
+}
+
 test "an impossible move fails at its line" with scenarios {
   with_tool(() => {
     expect run_command("-", input: three_cards + "cut 4") == CommandResult {

@@ -94,7 +94,8 @@ fn words_by_line(source: [u8]) -> List<List<Text>> {
       words.push(replace(edit word, ""))
     }
 
-    if char == '\r' or (char == '\n' and previous != '\r') {
+    if char is '\u{B}'..='\r' | '\u{85}' | '\u{2028}' | '\u{2029}'
+        or (char == '\n' and previous != '\r') {
       lines.push(replace(edit words, []))
       is_comment = false
     }

@@ -35,10 +35,24 @@ pub fn parse(source: [u8]) -> Trick {
   Trick { start: Deck(cards), lines }
 }
 
-// Evens out what editors differ on. A lone CR has to end a line, or a comment would hide the steps
-// after it. A byte that isn't UTF-8 is harmless in a comment, and makes any other word a mistake.
+// Each of Unicode's line breaks has to end a line, or a comment would hide the steps after it. A
+// word processor's soft return is a vertical tab or U+2028.
+const other_line_ends: List<Text> = [
+  "\r\n",
+  "\r",
+  "\u{B}",
+  "\u{C}",
+  "\u{85}",
+  "\u{2028}",
+  "\u{2029}",
+]
+
+// Evens out what editors differ on. A byte that isn't UTF-8 is harmless in a comment, and makes any
+// other word a mistake.
 fn plain_text(source: [u8]) -> Text {
-  source.utf8_lossy().trim_prefix("\u{FEFF}").replace("\r\n", "\n").replace("\r", "\n")
+  var text: Text = source.utf8_lossy().trim_prefix("\u{FEFF}")
+  for line_end in other_line_ends { text = text.replace(line_end, "\n") }
+  text
 }
 
 fn refuse(reason: Str) -> never { fail Mistake { reason } }
