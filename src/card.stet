@@ -54,6 +54,9 @@ pub fn Card.from_code(word: Str) -> Card? {
   Card.suited(rank, suit)
 }
 
+// A card's code reads back as that card, so no two cards look alike.
+pub proof fn code_reads_back(card: Card) { claim Card.from_code(card.code()) == card }
+
 // The cards from `first` to `last`, counting up or down. Returns none unless they share a suit.
 pub fn run(first: Card, last: Card) -> List<Card>? {
   (:suited(from, suit), :suited(to, last_suit)) = (first, last) else return none

@@ -38,20 +38,78 @@ pub fn explain(fault: Fault, deck_size: Size) -> Text {
   }
 }
 
+// How a card looks: its code, in brackets if it's face down and after a ^ if it's face up.
+spec fn look(placed: Placed) -> [u8] {
+  code = placed.card.code().bytes
+  if placed.facing == :up { ['^'] + code } else { ['['] + code + [']'] }
+}
+
+// The row that begins after the first `at` cards. Each card but its last is padded to a column.
+spec fn row_at(cards: [Placed], at: Int) -> [u8] {
+  if not 0 <= at < cards.size { return [] }
+  last = min(at + 10, cards.size) - 1
+  label = signed_decimal(at + 1).pad_start(signed_decimal(cards.size).size, ' ')
+  columns = cards[at..last].flat_map(column)
+  "  ".bytes + label + " | ".bytes + columns + look(cards[last]) + ['\n']
+}
+
+spec fn column(placed: Placed) -> [u8] { look(placed).pad_end(5, ' ') + [' '] }
+
+spec fn first_rows(cards: [Placed], count: Int) -> [u8] {
+  if count <= 0 {
+    []
+  } else {
+    first_rows(cards, count - 1) + row_at(cards, (count - 1) * 10)
+  }
+}
+
+// How a deck looks: every card, once and in order, with its facing.
+pub spec fn picture(cards: [Placed]) -> [u8] { first_rows(cards, (cards.size + 9) / 10) }
+
 // The cards in rows, each of which begins with the position of its first card.
 fn spread(deck: Deck) -> Text {
+  claim result.bytes == picture(deck.cards)
+
   position_width = "{deck.cards.size}".size
   var text = "", position = 1
+  spec var rows = 0
   for row in deck.cards.chunks(cards_per_row) {
-    cells = row.map(placed => marked(placed).pad_end(cell_width)).join(" ")
-    text.add("  {"{position}".pad_start(position_width)} | {cells.trim_end()}\n")
+    invariant 0 <= rows <= (deck.cards.size + 9) / 10
+      and position - 1 == min(rows * 10, deck.cards.size)
+    invariant _rest.remaining() == deck.cards[position - 1..].chunks(10).remaining()
+    invariant text.bytes == first_rows(deck.cards, rows)
+
+    text.add("  {"{position}".pad_start(position_width)} | {cells(row)}\n")
     position += row.size
+    spec rows += 1
+  }
+
+  text
+}
+
+fn cells(row: [Placed]) -> Text {
+  claim if row.last() is some(last) {
+    result.bytes == row[..row.size - 1].flat_map(column) + look(last)
+  }
+
+  var text = ""
+  for at, placed in row {
+    invariant if at < row.size { text.bytes == row[..at].flat_map(column) }
+    invariant if at > 0 and at == row.size {
+      text.bytes == row[..at - 1].flat_map(column) + look(row[at - 1])
+    }
+
+    text.add(
+      if at + 1 < row.size { marked(placed).pad_end(cell_width) + " " } else { marked(placed) }
+    )
   }
 
   text
 }
 
 fn marked(placed: Placed) -> Text {
+  claim result.bytes == look(placed)
+
   match placed.facing {
     :down => "[{placed.card.code()}]"
     :up => "^{placed.card.code()}"
