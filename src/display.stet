@@ -1,17 +1,42 @@
 // What the magician sees: the deck after each step, and why a trick fails.
 import ./deck { Deck, Placed }
-import ./trick { Fault, Line, Trick }
+import ./trick { Fault, Line, Trick, cards_after }
 
 // Ten to a row makes a position easy to count to, and fits in 80 columns.
 const cards_per_row = 10
 const cell_width = "[10H]".size
 
+const legend = "The top card comes first. [AS] is face down, and ^AS is face up.\n\n"
+
+// What's shown once `count` of a trick's steps are done: the last of them, with the deck it left.
+pub spec fn shown_after(trick: Trick, count: Int) -> [u8] {
+  line = trick.lines.get(count - 1) else return start_shown(trick.start.cards)
+  step_shown(line, cards_after(trick, count))
+}
+
+spec fn start_shown(cards: [Placed]) -> [u8] {
+  noun = if cards.size == 1 { " card\n" } else { " cards\n" }
+  legend.bytes
+    + "start: ".bytes
+    + decimal_with_commas(cards.size)
+    + noun.bytes
+    + picture(cards)
+    + ['\n']
+}
+
+spec fn step_shown(line: Line, cards: [Placed]) -> [u8] {
+  "line {line.number}: {line.text}\n".bytes + picture(cards) + ['\n']
+}
+
 pub fn opening(start: Deck) -> Text {
-  "The top card comes first. [AS] is face down, and ^AS is face up.\n\n"
-    + "start: {start.cards.size.with_noun("card", "cards")}\n{spread(start)}\n"
+  claim result.bytes == start_shown(start.cards)
+
+  "{legend}start: {start.cards.size.with_noun("card", "cards")}\n{spread(start)}\n"
 }
 
 pub fn after_line(line: Line, deck: Deck) -> Text {
+  claim result.bytes == step_shown(line, deck.cards)
+
   "line {line.number}: {line.text}\n{spread(deck)}\n"
 }
 

@@ -4,7 +4,7 @@ import io
 import system
 import ./display
 import ./script
-import ./trick { Trick }
+import ./trick { Trick, first_steps_work, is_first_fault }
 
 // A reader such as `head` may stop early. As other commands do, this one then ends quietly.
 const closed_pipe_exit_code: u8 = 141
@@ -40,6 +40,39 @@ fn main() -> u8 {
 }
 
 fn check(trick: Trick) -> u8 {
+  // The starting deck is written first. Then comes each step that works, once and in order, with
+  // the deck that it really left. The verdict is last, and only if they all work.
+  claim before io.write_stdout(text) {
+    done = io.write_stdout.calls.size
+    first_steps_work(trick, done)
+      and if done <= trick.lines.size {
+        text == display.shown_after(trick, done)
+      } else {
+        text == display.success(trick).bytes
+      }
+  }
+
+  // A trick that works is shown to its end.
+  claim if succeeds and first_steps_work(trick, trick.lines.size) {
+    result == 0 and io.write_stdout.calls.size == trick.lines.size + 2 and report never called
+  }
+
+  // Any other is shown up to its first fault, which is reported at that step's line.
+  claim if succeeds and not first_steps_work(trick, trick.lines.size) {
+    result == 1 and reject called
+  }
+
+  claim before display.explain(fault, deck_size) {
+    is_first_fault(trick, steps_shown(), fault) and deck_size == trick.start.cards.size
+  }
+
+  claim before reject(line_number, _) { trick.lines.get(steps_shown())?.number == line_number }
+  claim before reject(_, reason) { last display.explain returned words and reason == words }
+
+  // Lost output never goes unnoticed.
+  claim fails == (io.write_stdout failed _)
+  claim never uses Stdout except [io.write_stdout]
+
   io.write_stdout(display.opening(trick.start))
   outcome = trick.rehearse((line, deck) => io.write_stdout(display.after_line(line, deck)))
   if outcome is some(stop) {
@@ -49,6 +82,9 @@ fn check(trick: Trick) -> u8 {
   io.write_stdout(display.success(trick))
   0
 }
+
+// The first write is the starting deck.
+spec fn steps_shown() -> Int { io.write_stdout.calls.size - 1 }
 
 fn reject(line_number: Int, reason: Str) -> u8 { report(1, "line {line_number}: {reason}") }
 

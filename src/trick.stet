@@ -79,15 +79,23 @@ spec fn other_side_up(placed: Placed) -> Placed {
 }
 
 // The cards after the trick's first `count` steps.
-spec fn cards_after(trick: Trick, count: Int) -> [Placed] {
+pub spec fn cards_after(trick: Trick, count: Int) -> [Placed] {
   if count <= 0 or count > trick.lines.size { return trick.start.cards }
   after_step(cards_after(trick, count - 1), trick.lines[count - 1].step)
 }
 
-spec fn first_steps_work(trick: Trick, count: Int) -> Bool {
+pub spec fn first_steps_work(trick: Trick, count: Int) -> Bool {
   every at, line in trick.lines {
     if at < count { works(cards_after(trick, at), line.step) }
   }
+}
+
+// Whether the step at `at` is the trick's first that doesn't work, and `fault` is true of it.
+pub spec fn is_first_fault(trick: Trick, at: Int, fault: Fault) -> Bool {
+  0 <= at < trick.lines.size
+    and first_steps_work(trick, at)
+    and not works(cards_after(trick, at), trick.lines[at].step)
+    and explains(fault, cards_after(trick, at), trick.lines[at].step)
 }
 
 // Does the steps in order, and passes the deck to `watch` after each one that works. Returns none
@@ -97,12 +105,7 @@ pub fn Trick.rehearse<E>(self, watch: fn(Line, Deck) fails E) -> Stop? {
   claim if succeeds { (result is none) == first_steps_work(self, @lines.size) }
 
   // Otherwise it stops at the first step that doesn't work, for a reason that's true.
-  claim if succeeds and result is some(stop) {
-    stop.at < @lines.size
-      and first_steps_work(self, stop.at)
-      and not works(cards_after(self, stop.at), @lines[stop.at].step)
-      and explains(stop.fault, cards_after(self, stop.at), @lines[stop.at].step)
-  }
+  claim if succeeds and result is some(stop) { is_first_fault(self, stop.at, stop.fault) }
 
   var deck = copy @start
   for at, line in @lines {
