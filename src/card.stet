@@ -41,8 +41,22 @@ pub fn Card.full_name(self) -> Text {
   }
 }
 
+// The card that a word names: a rank and then a suit, or JK, in either case.
+pub spec fn card_named(word: [u8]) -> Card? {
+  code = word.map(byte => byte.upper_ascii())
+  if code == "JK".bytes { return Card.joker }
+  if code.size == 0 { return none }
+
+  (front, back) = (code[..code.size - 1], code[code.size - 1..])
+  suit = try Suit.all.first_where(each_suit => each_suit.symbol.bytes == back)
+  if front == "T".bytes { return Card.suited(:ten, suit) }
+  Card.suited(try Rank.all.first_where(each_rank => each_rank.symbol.bytes == front), suit)
+}
+
 // Reads a card's code in either case. Magicians often write a ten as T, so that's accepted too.
 pub fn Card.from_code(word: Str) -> Card? {
+  claim result == card_named(word)
+
   code = word.upper_ascii()
   if code == "JK" { return Card.joker }
 

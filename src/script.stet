@@ -2,6 +2,7 @@
 import unicode
 import ./card { Card, run }
 import ./deck { Deck, Facing, Placed }
+import ./notation
 import ./trick { Count, Line, Reveal, Step, Trick }
 
 pub type ScriptError = malformed(line_number: Int, reason: Text) | no_deck
@@ -80,6 +81,9 @@ fn parse_cards(word: Str) -> (List<Card>, Facing?) {
 
 // No move changes the deck's size, so `all` and `bottom` can be turned into numbers here.
 fn parse_step(keyword: Str, operands: [Str], deck_size: Count) -> Step {
+  claim succeeds == (notation.step_of(keyword, operands, deck_size) is not none)
+  claim if succeeds { notation.step_of(keyword, operands, deck_size) == result }
+
   match keyword.lower_ascii() {
     "cut" => {
       [count] = operands else refuse("a cut takes one number, as in `cut 3`")
@@ -109,6 +113,9 @@ fn parse_position(word: Str, deck_size: Count) -> Count {
 }
 
 fn parse_count(word: Str, expected: Str) -> Count {
+  claim succeeds == (notation.count_of(word) is not none)
+  claim if succeeds { notation.count_of(word) == result }
+
   if not word.bytes.all(byte => byte.is_digit()) {
     refuse("expected {expected}, but found `{word}`")
   }
@@ -119,6 +126,8 @@ fn parse_count(word: Str, expected: Str) -> Count {
 
 // Takes the mark for a facing off a word, if it has one.
 fn split_facing(word: Str) -> (Facing?, Str) {
+  claim (result.0, result.1.bytes) == notation.mark_and_rest(word)
+
   if word.strip_prefix("^") is some(code) { return (:up, code) }
   if word.strip_prefix("[") is some(rest) and rest.strip_suffix("]") is some(code) {
     return (:down, code)
@@ -128,6 +137,11 @@ fn split_facing(word: Str) -> (Facing?, Str) {
 }
 
 fn parse_card(word: Str) -> (Card, Facing?) {
+  claim succeeds == (notation.card_of(word) is not none)
+  claim if succeeds {
+    notation.card_of(word) == result.0 and notation.mark_of(word) == result.1
+  }
+
   (facing, code) = split_facing(word)
   card =
     Card.from_code(code) else refuse("expected a card, such as AS, 10H or JK, but found `{word}`")
