@@ -71,8 +71,22 @@ pub fn Card.from_code(word: Str) -> Card? {
 // A card's code reads back as that card, so no two cards look alike.
 pub proof fn code_reads_back(card: Card) { claim Card.from_code(card.code()) == card }
 
+// A run goes one rank at a time from its first card to its last, within one suit.
+pub spec fn run_between(first: Card, last: Card) -> [Card]? {
+  (:suited(from, suit), :suited(to, last_suit)) = (first, last) else return none
+  if suit != last_suit { return none }
+
+  distance = Int(to) - Int(from)
+  range_list(0, distance.abs() + 1).map(steps => {
+    rank = Rank.all.get(if distance > 0 { Int(from) + steps } else { Int(from) - steps }) else to
+    Card.suited(rank, suit)
+  })
+}
+
 // The cards from `first` to `last`, counting up or down. Returns none unless they share a suit.
 pub fn run(first: Card, last: Card) -> List<Card>? {
+  claim result == run_between(first, last)
+
   (:suited(from, suit), :suited(to, last_suit)) = (first, last) else return none
   if suit != last_suit { return none }
 

@@ -1,7 +1,7 @@
 // What a script means, as README.md describes it. script.stet is proved to agree with this, so
 // don't merge the two.
-import ./card { Card, card_named }
-import ./deck { Facing }
+import ./card { Card, card_named, run_between }
+import ./deck { Facing, Placed }
 import ./trick { Count, Reveal, Step }
 
 // A word's mark for a facing, and the word without it.
@@ -16,6 +16,24 @@ pub spec fn mark_and_rest(word: [u8]) -> (Facing?, [u8]) {
 
 pub spec fn mark_of(word: [u8]) -> Facing? { mark_and_rest(word).0 }
 pub spec fn card_of(word: [u8]) -> Card? { card_named(mark_and_rest(word).1) }
+
+// A word in a deck line is one card, or a run such as AH..KH.
+pub spec fn cards_of(word: [u8]) -> [Card]? {
+  codes = mark_and_rest(word).1
+  dots = first_split_index(codes, "..", 0)
+  if dots < 0 { return [try card_named(codes)] }
+  run_between(try card_named(codes[..dots]), try card_named(codes[dots + 2..]))
+}
+
+// Its cards lie face down unless it's marked as face up.
+pub spec fn placed_by(word: Str) -> [Placed] {
+  facing: Facing = if mark_of(word) == :up { :up } else { :down }
+  (cards_of(word) else []).map(card => Placed { card, facing })
+}
+
+pub spec fn lists_cards(words: [Str]) -> Bool {
+  words.size > 0 and every word in words { cards_of(word) is not none }
+}
 
 // A number is all digits, is at least 1, and fits in an Int.
 pub spec fn count_of(word: [u8]) -> Count? {

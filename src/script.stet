@@ -59,6 +59,9 @@ fn plain_text(source: [u8]) -> Text {
 fn refuse(reason: Str) -> never { fail Mistake { reason } }
 
 fn parse_deck(words: [Str]) -> List<Placed> {
+  claim succeeds == notation.lists_cards(words)
+  claim if succeeds { result == words.flat_map(notation.placed_by) }
+
   if words.is_empty() { refuse("a deck needs cards, as in `deck AS 2H 3C`") }
   words.flat_map(word => {
     (cards, facing) = parse_cards(word)
@@ -68,6 +71,11 @@ fn parse_deck(words: [Str]) -> List<Placed> {
 
 // Reads one card, or a run such as AH..KH.
 fn parse_cards(word: Str) -> (List<Card>, Facing?) {
+  claim succeeds == (notation.cards_of(word) is not none)
+  claim if succeeds {
+    notation.cards_of(word) == result.0 and notation.mark_of(word) == result.1
+  }
+
   (facing, codes) = split_facing(word)
   (from, some(to)) = codes.cut_text("..") else return ([parse_card(word).0], facing)
   if Card.from_code(from) is some(first)
