@@ -2,7 +2,8 @@
 // don't merge the two.
 import ./card { Card, card_named, run_between }
 import ./deck { Facing, Placed }
-import ./trick { Count, Reveal, Step }
+import ./splitting { words_of }
+import ./trick { Count, Line, Reveal, Step }
 
 // A word's mark for a facing, and the word without it.
 pub spec fn mark_and_rest(word: [u8]) -> (Facing?, [u8]) {
@@ -59,4 +60,49 @@ pub spec fn step_of(keyword: Str, operands: [Str], deck_size: Count) -> Step? {
   if verb != "reveal" or operands.size != 2 { return none }
   position = try position_of(operands[0], deck_size)
   Step.show(Reveal { position, card: try card_of(operands[1]), facing: mark_of(operands[1]) })
+}
+
+spec fn is_deck_line(words: [Str]) -> Bool { words.size > 0 and words[0].lower_ascii() == "deck" }
+spec fn is_step_line(words: [Str]) -> Bool { words.size > 0 and not is_deck_line(words) }
+
+spec fn cards_on(text: Str) -> [Placed] {
+  words = words_of(text)
+  if is_deck_line(words) { words[1..].flat_map(placed_by) } else { [] }
+}
+
+pub spec fn listed_cards(texts: [Str]) -> [Placed] { texts.flat_map(cards_on) }
+
+// The numbers of the lines that have to be steps, among the first `count`.
+pub spec fn step_numbers(texts: [Str], count: Int) -> [Int] {
+  if count <= 0 or count > texts.size { return [] }
+  earlier = step_numbers(texts, count - 1)
+  if is_step_line(words_of(texts[count - 1])) { earlier + [count] } else { earlier }
+}
+
+// Whether the script has this step, in these words, at this line number.
+pub spec fn has_line(texts: [Str], line: Line, deck_size: Int) -> Bool {
+  text = texts.get(line.number - 1) else return false
+  words = words_of(text)
+  line.text == words.join(" ") and step_on(words, deck_size) == line.step
+}
+
+spec fn step_on(words: [Str], deck_size: Int) -> Step? {
+  if words.size == 0 or not 1 <= deck_size <= Int.max_value() { return none }
+  step_of(words[0], words[1..], deck_size)
+}
+
+// A line is blank, or lists cards before any step, or is a step that comes after some cards.
+pub spec fn is_valid_line(texts: [Str], at: Int) -> Bool {
+  text = texts.get(at) else return false
+  words = words_of(text)
+  if words.size == 0 { return true }
+  if is_deck_line(words) {
+    return step_numbers(texts, at).size == 0 and lists_cards(words[1..])
+  }
+
+  step_on(words, listed_cards(texts[..at]).size) is not none
+}
+
+pub spec fn first_lines_are_valid(texts: [Str], count: Int) -> Bool {
+  every at in 0..count { is_valid_line(texts, at) }
 }

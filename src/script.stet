@@ -1,8 +1,8 @@
 // Reads the notation. README.md describes it.
-import unicode
 import ./card { Card, run }
 import ./deck { Deck, Facing, Placed }
 import ./notation
+import ./splitting { plain_text, words_of }
 import ./trick { Count, Line, Reveal, Step, Trick }
 
 pub type ScriptError = malformed(line_number: Int, reason: Text) | no_deck
@@ -11,11 +11,57 @@ pub type ScriptError = malformed(line_number: Int, reason: Text) | no_deck
 type Mistake { reason: Text }
 
 // Reads a whole script, or fails at its first malformed line.
-pub fn parse(source: [u8]) -> Trick {
+pub fn parse(source: [u8]) -> Trick { parse_lines(plain_text(source).lines()) }
+
+fn parse_lines(texts: [Str]) -> Trick {
+  // The starting deck is all that the deck lines list.
+  claim if succeeds { result.start.cards == notation.listed_cards(texts) }
+
+  // Each other line with words becomes one step, in order, with its own number and its own words.
+  claim if succeeds {
+    result.lines.map(line => line.number) == notation.step_numbers(texts, texts.size)
+  }
+
+  claim if succeeds {
+    every line in result.lines { notation.has_line(texts, line, result.start.cards.size) }
+  }
+
+  // No reveal is dropped or taken for a move, since a wrong trick could then pass.
+  claim if succeeds {
+    every at, text in texts {
+      if words_of(text).first() is some(verb) and verb.lower_ascii() == "reveal" {
+        any line in result.lines { line.number == at + 1 and line.step is :show(_) }
+      }
+    }
+  }
+
+  // A script is refused just if it has no deck or a malformed line, and then at the first.
+  claim if succeeds {
+    notation.first_lines_are_valid(texts, texts.size) and result.start.cards.size > 0
+  }
+
+  claim if fails :no_deck {
+    every text in texts { words_of(text).is_empty() }
+  }
+
+  claim if fails :malformed(number, _) {
+    1 <= number <= texts.size
+      and notation.first_lines_are_valid(texts, number - 1)
+      and not notation.is_valid_line(texts, number - 1)
+  }
+
   var cards = List<Placed>(), lines = List<Line>()
-  for index, text in plain_text(source).lines() {
+  for index, text in texts {
+    invariant cards == notation.listed_cards(texts[..index])
+    invariant lines.map(line => line.number) == notation.step_numbers(texts, index)
+    invariant every line in lines { notation.has_line(texts, line, cards.size) }
+    invariant notation.first_lines_are_valid(texts, index)
+    invariant if cards.is_empty() {
+      every earlier in texts[..index] { words_of(earlier).is_empty() }
+    }
+
     number = index + 1
-    words = unicode.words(text.cut('#').0)
+    words = words_of(text)
     first = words.first() else continue
     {
       if first.lower_ascii() == "deck" {
@@ -34,26 +80,6 @@ pub fn parse(source: [u8]) -> Trick {
 
   if cards.is_empty() { fail ScriptError.no_deck }
   Trick { start: Deck(cards), lines }
-}
-
-// Each of Unicode's line breaks has to end a line, or a comment would hide the steps after it. A
-// word processor's soft return is a vertical tab or U+2028.
-const other_line_ends: List<Text> = [
-  "\r\n",
-  "\r",
-  "\u{B}",
-  "\u{C}",
-  "\u{85}",
-  "\u{2028}",
-  "\u{2029}",
-]
-
-// Evens out what editors differ on. A byte that isn't UTF-8 is harmless in a comment, and makes any
-// other word a mistake.
-fn plain_text(source: [u8]) -> Text {
-  var text: Text = source.utf8_lossy().trim_prefix("\u{FEFF}")
-  for line_end in other_line_ends { text = text.replace(line_end, "\n") }
-  text
 }
 
 fn refuse(reason: Str) -> never { fail Mistake { reason } }

@@ -80,6 +80,9 @@ spec fn other_side_up(placed: Placed) -> Placed {
 
 // The cards after the trick's first `count` steps.
 pub spec fn cards_after(trick: Trick, count: Int) -> [Placed] {
+  // The script's `all` and `bottom` are read as the starting deck's size, so they rely on this.
+  claim result.size == trick.start.cards.size
+
   if count <= 0 or count > trick.lines.size { return trick.start.cards }
   after_step(cards_after(trick, count - 1), trick.lines[count - 1].step)
 }
