@@ -4,6 +4,7 @@ import io
 import system
 import ./display
 import ./script
+import ./splitting { plain_text }
 import ./trick { Trick, first_steps_work, is_first_fault }
 
 // A reader such as `head` may stop early. As other commands do, this one then ends quietly.
@@ -24,6 +25,28 @@ data Options {
 Options is cli.Cli { file as "SCRIPT" }
 
 fn main() -> u8 {
+  // The trick that's checked comes from all the lines of all that was read.
+  claim before script.parse_lines(texts) {
+    last io.Reader.read_all returned input and texts == plain_text(input).lines()
+  }
+
+  claim before check(checked) {
+    last script.parse_lines returned parsed and identical(checked, parsed)
+  }
+
+  claim check.calls.size <= 1
+
+  // A script that's well formed is checked, and one that isn't is refused at its line.
+  claim after script.parse_lines returned _ { check called }
+  claim after script.parse_lines failed problem {
+    result == 1 and if problem is :malformed(number, why) { reject(number, why) called }
+  }
+
+  // Apart from --help, the command exits with 0 only if the check passed.
+  claim if result == 0 { check returned 0 or cli.report called }
+  claim every check returned exit_code { result == exit_code }
+  claim never uses Stdout except [check, cli.read, cli.report]
+
   options = cli.read<Options>("cardcheck") catch e { return cli.report(e) }
   source = io.reader_or_stdin(options.file.path()).read_all() catch e { return report(2, "{e}") }
   trick = script.parse(source) catch e {
