@@ -4,7 +4,7 @@ import ./trick { Fault, Line, Trick, cards_after }
 
 // Ten to a row makes a position easy to count to, and fits in 80 columns.
 const cards_per_row = 10
-const cell_width = "[10H]".size
+const column_width = "[10H] ".size
 
 const legend = "The top card comes first. [AS] is face down, and ^AS is face up.\n\n"
 
@@ -78,7 +78,7 @@ spec fn row_at(cards: [Placed], at: Int) -> [u8] {
   "  ".bytes + label + " | ".bytes + columns + look(cards[last]) + ['\n']
 }
 
-spec fn column(placed: Placed) -> [u8] { look(placed).pad_end(5, ' ') + [' '] }
+spec fn column(placed: Placed) -> [u8] { look(placed).pad_end(6, ' ') }
 
 spec fn first_rows(cards: [Placed], count: Int) -> [u8] {
   if count <= 0 {
@@ -124,9 +124,8 @@ fn cells(row: [Placed]) -> Text {
       text.bytes == row[..at - 1].flat_map(column) + look(row[at - 1])
     }
 
-    text.add(
-      if at + 1 < row.size { marked(placed).pad_end(cell_width) + " " } else { marked(placed) }
-    )
+    cell = marked(placed)
+    text.add(if at + 1 < row.size { cell.pad_end(column_width) } else { cell })
   }
 
   text

@@ -17,7 +17,10 @@ const other_line_ends: List<Text> = [
 // other word a mistake.
 pub fn plain_text(source: [u8]) -> Text {
   var text: Text = source.utf8_lossy().trim_prefix("\u{FEFF}")
-  for line_end in other_line_ends { text = text.replace(line_end, "\n") }
+  for line_end in other_line_ends {
+    if text.contains(line_end) { text = text.replace(line_end, "\n") }
+  }
+
   text
 }
 
