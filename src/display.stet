@@ -15,6 +15,8 @@ pub spec fn shown_after(trick: Trick, count: Int) -> [u8] {
 }
 
 spec fn start_shown(cards: [Placed]) -> [u8] {
+  opaque
+
   noun = if cards.size == 1 { " card\n" } else { " cards\n" }
   legend.bytes
     + "start: ".bytes
@@ -25,6 +27,8 @@ spec fn start_shown(cards: [Placed]) -> [u8] {
 }
 
 spec fn step_shown(line: Line, cards: [Placed]) -> [u8] {
+  opaque
+
   "line {line.number}: {line.text}\n".bytes + picture(cards) + ['\n']
 }
 
@@ -89,7 +93,7 @@ spec fn first_rows(cards: [Placed], count: Int) -> [u8] {
 }
 
 // How a deck looks: every card, once and in order, with its facing.
-pub spec fn picture(cards: [Placed]) -> [u8] { first_rows(cards, (cards.size + 9) / 10) }
+spec fn picture(cards: [Placed]) -> [u8] { first_rows(cards, (cards.size + 9) / 10) }
 
 // The cards in rows, each of which begins with the position of its first card.
 fn spread(deck: Deck) -> Text {

@@ -53,12 +53,9 @@ fn parse_lines(texts: [Str]) -> Trick {
   var cards = List<Placed>(), lines = List<Line>()
   for index, text in texts {
     invariant cards == notation.listed_cards(texts[..index])
-    invariant lines.map(line => line.number) == notation.step_numbers(texts, index)
+
+    // The steps so far keep their meaning, since no card is added once there's a step.
     invariant every line in lines { notation.has_line(texts, line, cards.size) }
-    invariant notation.first_lines_are_valid(texts, index)
-    invariant if cards.is_empty() {
-      every earlier in texts[..index] { words_of(earlier).is_empty() }
-    }
 
     number = index + 1
     words = words_of(text)
