@@ -9,6 +9,9 @@
   checked only if the script asks, and a reveal never turns or moves a card.
 - **Is it an error to cut no cards, or all of them?** The spec only rules out more than the deck
   holds. A packet of no cards is refused. Cutting the whole deck is allowed, and changes nothing.
+- **Does a form feed or a soft return end a line?** It does, so that a comment can't hide the step
+  after it. The price is that later line numbers are higher than in an editor that doesn't break
+  lines there.
 
 ## Rules that must always hold
 
@@ -20,7 +23,8 @@
    names both cards.
 5. A malformed or impossible move is never skipped or guessed at. It fails at its line, and the
    error says why. A trick that works is never refused.
-6. The deck that's printed after a step is the real one: every card, in order, with its facing.
+6. Each step up to the first fault is shown once, in order. The deck that's printed after it is the
+   real one: every card, in order, with its facing.
 
 ## Other rules
 
