@@ -37,13 +37,14 @@ fn main() -> u8 {
   claim check.calls.size <= 1
 
   // A script that's well formed is checked, and one that isn't is refused at its line.
+  claim after io.Reader.read_all returned _ { script.parse_lines called }
   claim after script.parse_lines returned _ { check called }
   claim after script.parse_lines failed problem {
     result == 1 and if problem is :malformed(number, why) { reject(number, why) called }
   }
 
   // Apart from --help, the command exits with 0 only if the check passed.
-  claim if result == 0 { check returned 0 or cli.report called }
+  claim if result == 0 { check returned 0 or cli.read<Options> failed _ }
   claim every check returned exit_code { result == exit_code }
   claim never uses Stdout except [check, cli.read, cli.report]
 
