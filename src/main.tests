@@ -61,6 +61,17 @@ test "a comment can't hide the next line's reveal, however its own line ends" wi
   })
 }
 
+test "two files that each begin with a byte-order mark can be joined" with scenarios {
+  with_tool(() => {
+    expect run_command("-", input: "\u{FEFF}{three_cards}" + "\u{FEFF}reveal 1 AS\n")
+      == CommandResult {
+        stdout: three_cards_shown
+          + "line 2: reveal 1 AS\n  1 | [AS]  [2S]  ^QH\n\n"
+          + "The trick works: 1 reveal checked.\n",
+      }
+  })
+}
+
 test "an impossible move fails at its line" with scenarios {
   with_tool(() => {
     expect run_command("-", input: three_cards + "cut 4") == CommandResult {
