@@ -139,6 +139,16 @@ test "the command does what a hand would" (plan: Plan, has_byte_order_mark: Bool
   scenarios.run(main.main, autostart: false, () => expect_agreement(source))
 }
 
+test "byte-order marks change nothing, wherever they are" (plan: Plan, places: List<u16>)
+    with scenarios {
+  source = plan.lines().join("")
+  var pieces = source.char_list().map(char => "{char}")
+  for place in places { pieces.insert(Int(place) % (pieces.size + 1), "\u{FEFF}") }
+  scenarios.run(main.main, autostart: false, () => {
+    expect run_command("-", input: pieces.join("")) == run_command("-", input: source)
+  })
+}
+
 const malformed_lines: List<Text> = [
   "shuffle",
   "revael 1 AS",
@@ -203,7 +213,7 @@ fn damaged(at: Int, count: Int, new_bytes: [u8]) -> List<u8> {
 
 test "any one slip of the keyboard gets the model's answer" with scenarios {
   expect outcome_of(whole).exit_code == 0
-  key = each("", " ", "\n", "#", "0", "1", "S", ".", "^", "]")
+  key = each("", " ", "\n", "#", "0", "1", "S", ".", "^", "]", "\u{FEFF}")
   scenarios.run(main.main, autostart: false, () => {
     for at in 0..whole.size {
       for count in 0..=1 { expect_agreement(damaged(at, count, key)) }

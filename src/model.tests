@@ -85,7 +85,7 @@ fn picture(hand: [Held]) -> Text {
 fn words_by_line(source: [u8]) -> List<List<Text>> {
   var lines = List<List<Text>>(), words = List<Text>(), word = ""
   var is_comment = false, previous = Char(' ')
-  text = source.utf8_lossy().trim_prefix("\u{FEFF}") + "\n"
+  text = source.utf8_lossy().replace("\u{FEFF}", "") + "\n"
   for char in text.chars {
     if char == '#' { is_comment = true }
     if not is_comment and not char.is_space() {
