@@ -37,5 +37,5 @@
 - All jokers count as the same card.
 - A line, and so a comment, ends with LF, CR LF, CR or any other of Unicode's line breaks: a vertical
   tab, a form feed, U+0085, U+2028 or U+2029. Each counts in the line numbers.
-- A byte-order mark is ignored, and a comment needn't be UTF-8.
+- A byte-order mark is ignored wherever it is, and a comment needn't be UTF-8.
 - If the reader of the output stops early, as `head` does, the command ends quietly with 141.

@@ -16,7 +16,8 @@ const other_line_ends: List<Text> = [
 // Evens out what editors differ on. A byte that isn't UTF-8 is harmless in a comment, and makes any
 // other word a mistake.
 pub fn plain_text(source: [u8]) -> Text {
-  var text: Text = source.utf8_lossy().trim_prefix("\u{FEFF}")
+  // A script that was joined from several files may have a byte-order mark from each.
+  var text = source.utf8_lossy().replace("\u{FEFF}", "")
   for line_end in other_line_ends {
     if text.contains(line_end) { text = text.replace(line_end, "\n") }
   }
