@@ -91,6 +91,31 @@ test "a malformed line fails before any step, and can't control the terminal" wi
   })
 }
 
+test "an error says so if a line only looks right" with scenarios {
+  with_tool(() => {
+    expect run_command("-", input: three_cards + "reveal 1 AS\u{200B}") == CommandResult {
+      exit_code: 1,
+      stderr: "cardcheck: line 2: expected a card, such as AS, 10H or JK, but found `AS\u{200B}`. "
+        + "Retype the line, since it has a character that isn't in the notation (U+200B)\n",
+    }
+
+    expect run_command("-", input: three_cards + "cut 3 \u{AD}") == CommandResult {
+      exit_code: 1,
+      stderr: "cardcheck: line 2: a cut takes one number, as in `cut 3`. "
+        + "Retype the line, since it has a character that isn't in the notation (U+00AD)\n",
+    }
+  })
+}
+
+test "a script in UTF-16 is refused with advice on how to save it" with scenarios {
+  mark = each([u8(0xFF), 0xFE][..], "".bytes)
+  with_tool(() => {
+    outcome = run_command("-", input: concat([mark, three_cards.bytes.flat_map(byte => [byte, 0])]))
+    expect outcome.exit_code == 1 and outcome.stderr.starts_with("cardcheck: line 1: ")
+    expect outcome.stderr.ends_with(". Check that the script is saved as UTF-8\n")
+  })
+}
+
 test "an empty script doesn't pass" with scenarios {
   with_tool(() => {
     expect run_command("-") == CommandResult {
