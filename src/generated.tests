@@ -221,6 +221,25 @@ test "any one slip of the keyboard gets the model's answer" with scenarios {
   })
 }
 
+// Whether a character is neither plain ASCII that can be seen, nor one that a script may ignore.
+fn is_stray(char: Char) -> Bool { not (char is '!'..='~' | '\u{FEFF}' or char.is_space()) }
+
+test "an error points out any stray character, wherever it is in a line" (drawn: Char)
+    with scenarios {
+  line = each("deck AS ^10H", "cut 1 ", "turnover all", "reveal top [AS]", "")
+  scenarios.run(main.main, autostart: false, () => {
+    // After the drawn one come a zero-width space and the Cyrillic letter that looks like an A.
+    for char in [drawn, '\u{200B}', '\u{410}'].filter(is_stray) {
+      clue = if char is '\u{0}' | '\u{FFFD}' { "UTF-8" } else { Int(char).hex(4).upper_ascii() }
+      for at in 0..=line.size {
+        outcome = run_command("-", input: "deck AS # é\n{line[..at]}{char}{line[at..]}")
+        expect outcome.exit_code == 1 and outcome.stderr.starts_with("cardcheck: line 2: ")
+        expect outcome.stderr.contains(clue)
+      }
+    }
+  })
+}
+
 test "a script that's cut short gets the model's answer" with scenarios {
   scenarios.run(main.main, autostart: false, () => {
     for size in 0..whole.size { expect_agreement(whole.bytes[..size]) }

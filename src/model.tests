@@ -238,10 +238,26 @@ fn rejection(error: Str, stdout: Str = "") -> CommandResult {
   CommandResult { exit_code: 1, stdout, stderr: "cardcheck: {system.unquoted_line(error)}\n" }
 }
 
+// What an error adds about the first character of its line that the notation can't have.
+fn advice_on(words: [Text]) -> Text {
+  for char in words.join("").chars {
+    match Int(char) {
+      0x21..=0x7E => {}
+      0 | 0xFFFD => return ". Check that the script is saved as UTF-8"
+      else => return ". Retype the line, since it has a character that isn't in the notation "
+        + "(U+{Int(char).hex(4).upper_ascii()})"
+    }
+  }
+
+  ""
+}
+
 pub fn outcome_of(source: [u8]) -> CommandResult {
   var model = Model()
   for at, words in words_by_line(source) {
-    model.read_line(at + 1, words) catch e { return rejection("line {at + 1}: {e.reason}") }
+    model.read_line(at + 1, words) catch e {
+      return rejection("line {at + 1}: {e.reason}{advice_on(words)}")
+    }
   }
 
   if model.start.is_empty() {
