@@ -38,4 +38,7 @@
 - A line, and so a comment, ends with LF, CR LF, CR or any other of Unicode's line breaks: a vertical
   tab, a form feed, U+0085, U+2028 or U+2029. Each counts in the line numbers.
 - A byte-order mark is ignored wherever it is, and a comment needn't be UTF-8.
+- If a malformed line has a character that isn't visible ASCII, outside its comment and its spaces,
+  the error gives the first one's number, as in U+200B. For a zero byte or one that isn't UTF-8, it
+  says to check how the script is saved.
 - If the reader of the output stops early, as `head` does, the command ends quietly with 141.

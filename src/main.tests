@@ -86,7 +86,8 @@ test "a malformed line fails before any step, and can't control the terminal" wi
   with_tool(() => {
     expect run_command("-", input: three_cards + "cut 1\ncut \u{1B}[2J") == CommandResult {
       exit_code: 1,
-      stderr: "cardcheck: line 3: expected a number of cards, but found `\\x1b[2J`\n",
+      stderr: "cardcheck: line 3: expected a number of cards, but found `\\x1b[2J`. "
+        + "Retype the line, since it has a character that isn't in the notation (U+001B)\n",
     }
   })
 }

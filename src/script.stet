@@ -71,7 +71,7 @@ fn parse_lines(texts: [Str]) -> Trick {
         lines.push(Line { number, text: words.join(" "), step })
       }
     } catch Mistake { reason } {
-      fail ScriptError.malformed(number, reason)
+      fail ScriptError.malformed(number, reason + stray_character_advice(words))
     }
   }
 
@@ -80,6 +80,18 @@ fn parse_lines(texts: [Str]) -> Trick {
 }
 
 fn refuse(reason: Str) -> never { fail Mistake { reason } }
+
+// The notation is all visible ASCII. Any other character may not show, or may look like a letter,
+// so a line that has one can seem right. Returns a sentence to add to its error, or else "".
+fn stray_character_advice(words: [Str]) -> Text {
+  stray = words.join("").chars.first_where(char => char is not '!'..='~') else return ""
+
+  // UTF-16 is full of zero bytes, and U+FFFD stands for bytes that aren't UTF-8.
+  if stray is '\u{0}' | '\u{FFFD}' { return ". Check that the script is saved as UTF-8" }
+
+  code = Int(stray).hex(4).upper_ascii()
+  ". Retype the line, since it has a character that isn't in the notation (U+{code})"
+}
 
 fn parse_deck(words: [Str]) -> List<Placed> {
   claim succeeds == notation.lists_cards(words)
