@@ -25,6 +25,11 @@ data Options {
 Options is cli.Cli { file as "SCRIPT" }
 
 fn main() -> u8 {
+  // The command doesn't give up before reading, unless the command line or the opening fails.
+  claim cli.read<Options> called
+  claim after cli.read<Options> returned _ { io.reader_or_stdin called }
+  claim after io.reader_or_stdin returned _ { io.Reader.read_all called }
+
   // The trick that's checked comes from all the lines of all that was read.
   claim before script.parse_lines(texts) {
     last io.Reader.read_all returned input and texts == plain_text(input).lines()
