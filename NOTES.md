@@ -10,8 +10,12 @@
 - **Is it an error to cut no cards, or all of them?** The spec only rules out more than the deck
   holds. A packet of no cards is refused. Cutting the whole deck is allowed, and changes nothing.
 - **Does a form feed or a soft return end a line?** It does, so that a comment can't hide the step
-  after it. The price is that later line numbers are higher than in an editor that doesn't break
-  lines there.
+  after it. The price is paid in an editor that doesn't break lines there: later line numbers are
+  higher than it shows, and what it shows as the rest of a comment is read as a step. The
+  alternative is to refuse such a script.
+- **Should a script with no reveal pass?** The spec only rejects wrong reveals, so it exits with 0,
+  and says that there was none to check. The price is that a file that's cut short before its reveal
+  passes too.
 
 ## Rules that must always hold
 
@@ -32,7 +36,7 @@
   printed, even if an earlier reveal is wrong.
 - Only the first fault is reported. Errors go to standard error, and no deck is printed for the step
   that fails.
-- A script with no deck fails. One with no reveal passes, but says that there was none to check.
+- A script with no deck fails.
 - Positions count from the top of the deck as it's lying now, whichever way the cards face.
 - All jokers count as the same card.
 - A line, and so a comment, ends with LF, CR LF, CR or any other of Unicode's line breaks: a vertical
