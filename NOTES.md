@@ -2,20 +2,14 @@
 
 ## Open questions about the spec
 
-- **May the starting deck hold the same card twice?** The spec only forbids a *move* to duplicate a
-  card. Many tricks use a duplicate, so it's allowed. The price is that a card typed twice by
-  mistake isn't noticed.
-- **Does a reveal care which way the card faces?** The spec says that it names a card. So facing is
-  checked only if the script asks, and a reveal never turns or moves a card.
-- **Is it an error to cut no cards, or all of them?** The spec only rules out more than the deck
-  holds. A packet of no cards is refused. Cutting the whole deck is allowed, and changes nothing.
-- **Does a form feed or a soft return end a line?** It does, so that a comment can't hide the step
-  after it. The price is paid in an editor that doesn't break lines there: later line numbers are
-  higher than it shows, and what it shows as the rest of a comment is read as a step. The
-  alternative is to refuse such a script.
-- **Should a script with no reveal pass?** The spec only rejects wrong reveals, so it exits with 0,
-  and says that there was none to check. The price is that a file that's cut short before its reveal
-  passes too.
+- **When is a sum too large to work with?** The ticket doesn't say. It's when the sum comes to more
+  than 9,223,372,036,854,775,807. Its terms are added exactly, so it may pass that on the way. A
+  single number above that is malformed wherever it stands, as it always was in a cut.
+- **What if a choice's HIGH comes to 0?** Then it's both below 1 and below LOW, and the ticket gives
+  an error for each. The message has both "nothing to choose" and "comes to 0".
+- **Is a name respelled inside a choice's range?** A heading repeats its line as written, so after
+  `choose a 1..2` comes `choose b A..all (b = 1)`. Only the part in brackets is taken to be "spelled
+  as it was chosen".
 
 ## Rules that must always hold
 
@@ -23,12 +17,16 @@
 2. A cut takes the top cards to the bottom in the same order, and turns none of them.
 3. A turnover reverses the packet's order and the facing of each card in it, and leaves the rest of
    the deck alone.
-4. A trick passes only if every reveal is right. A wrong reveal fails at its line, and the error
-   names both cards.
+4. A trick passes only if every reveal is right, in every way that the spectator could choose. No
+   way is skipped, and a choice with nothing to pick never passes. A wrong reveal fails at its line,
+   and the error names both cards.
 5. A malformed or impossible move is never skipped or guessed at. It fails at its line, and the
-   error says why. A trick that works is never refused.
+   error says why. A sum never wraps. A trick that works is refused only if it has more than
+   1,000,000 ways.
 6. Each step up to the first fault is shown once, in order. The deck that's printed after it is the
    real one: every card, in order, with its facing.
+7. The decks printed and the choices named all belong to one real way. That's the first way that
+   fails, or the first of all if none does.
 
 ## Other rules
 
@@ -36,7 +34,13 @@
   printed, even if an earlier reveal is wrong.
 - Only the first fault is reported. Errors go to standard error, and no deck is printed for the step
   that fails.
-- A script with no deck fails.
+- A script with no deck fails. One with no reveal passes, and says that there was none to check.
+- The starting deck may hold the same card twice.
+- A cut may take the whole deck, which changes nothing. The number 0 is malformed wherever it stands.
+- A range may reach past the deck's size. Only a count or a position has to be within the deck.
+- A name may be any word but the five that sums and reveals use, even `cut` or `AS`.
+- If LOW and HIGH both have a fault, LOW's is reported.
+- Once 1,000,000 ways have worked, the next isn't tried. So the exit code is 2 even if it would fail.
 - Positions count from the top of the deck as it's lying now, whichever way the cards face.
 - All jokers count as the same card.
 - A line, and so a comment, ends with LF, CR LF, CR or any other of Unicode's line breaks: a vertical
