@@ -3,7 +3,8 @@
 import ./card { Card, card_named, run_between }
 import ./deck { Facing, Placed }
 import ./splitting { words_of }
-import ./trick { Count, Line, Reveal, Step }
+import ./sum { Count }
+import ./trick { Line, Reveal, Step }
 
 // A word's mark for a facing, and the word without it.
 pub spec fn mark_and_rest(word: [u8]) -> (Facing?, [u8]) {

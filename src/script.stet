@@ -3,7 +3,8 @@ import ./card { Card, run }
 import ./deck { Deck, Facing, Placed }
 import ./notation
 import ./splitting { plain_text, words_of }
-import ./trick { Count, Line, Reveal, Step, Trick }
+import ./sum { Count }
+import ./trick { Line, Reveal, Step, Trick }
 
 pub type ScriptError = malformed(line_number: Int, reason: Text) | no_deck
 

@@ -1,9 +1,7 @@
 // The steps of a trick, and what makes one fail.
 import ./card { Card }
 import ./deck { Deck, Facing, Placed }
-
-// A number of cards, or a position counted from the top card, which is 1.
-pub type Count = Int where it >= 1
+import ./sum { Count }
 
 pub type Step = cut(Count) | turn_over(Count) | show(Reveal)
 
