@@ -1,6 +1,6 @@
 // What the magician sees: the deck after each step, and why a trick fails.
 import ./deck { Deck, Placed }
-import ./trick { Fault, Line, Trick, cards_after }
+import ./trick { Fault, Line, Trick, cards_after, number_at }
 
 // Ten to a row makes a position easy to count to, and fits in 80 columns.
 const cards_per_row = 10
@@ -11,7 +11,7 @@ const legend = "The top card comes first. [AS] is face down, and ^AS is face up.
 // What's shown once `count` of a trick's steps are done: the last of them, with the deck it left.
 pub spec fn shown_after(trick: Trick, count: Int) -> [u8] {
   line = trick.lines.get(count - 1) else return start_shown(trick.start.cards)
-  step_shown(line, cards_after(trick, count))
+  step_shown(line, number_at(trick, count - 1), cards_after(trick, count))
 }
 
 spec fn start_shown(cards: [Placed]) -> [u8] {
@@ -26,10 +26,16 @@ spec fn start_shown(cards: [Placed]) -> [u8] {
     + ['\n']
 }
 
-spec fn step_shown(line: Line, cards: [Placed]) -> [u8] {
+spec fn step_shown(line: Line, number: Int, cards: [Placed]) -> [u8] {
   opaque
 
-  "line {line.number}: {line.text}\n".bytes + picture(cards) + ['\n']
+  ending = if line.label is some(label) {
+    " (".bytes + label.bytes + " = ".bytes + signed_decimal(number) + [')']
+  } else {
+    []
+  }
+
+  "line {line.number}: {line.text}".bytes + ending + ['\n'] + picture(cards) + ['\n']
 }
 
 pub fn opening(start: Deck) -> Text {
@@ -38,10 +44,11 @@ pub fn opening(start: Deck) -> Text {
   "{legend}start: {start.cards.size.with_noun("card", "cards")}\n{spread(start)}\n"
 }
 
-pub fn after_line(line: Line, deck: Deck) -> Text {
-  claim result.bytes == step_shown(line, deck.cards)
+pub fn after_line(line: Line, number: Int, deck: Deck) -> Text {
+  claim result.bytes == step_shown(line, number, deck.cards)
 
-  "line {line.number}: {line.text}\n{spread(deck)}\n"
+  ending = if line.label is some(label) { " ({label} = {number})" } else { "" }
+  "line {line.number}: {line.text}{ending}\n{spread(deck)}\n"
 }
 
 // The last line for a trick that works. One with no reveal mustn't look as if it had been checked.
@@ -57,6 +64,9 @@ pub fn success(trick: Trick) -> Text {
 pub fn explain(fault: Fault, deck_size: Size) -> Text {
   holds = "the deck holds only {deck_size.with_noun("card", "cards")}"
   match fault {
+    :no_card(facing) => "the deck has no face-{facing.name} card"
+    :below_one(value) => "the sum comes to {value}, but it has to be 1 or more"
+    :too_large(value) => "the sum comes to {value}, which is too large to work with"
     :packet_too_large(count) => "can't lift {count} cards, since {holds}"
     :past_the_bottom(position) => "there's no position {position}, since {holds}"
     :wrong_card(position, expected, found) =>

@@ -7,6 +7,14 @@ test "a spread has ten cards to a row, in columns, each with its facing" {
     == "   1 | [10H] ^2H   [3H]  [4H]  [5H]  [6H]  [7H]  [8H]  [9H]  ^AH\n" + "  11 | ^10S  [JK]\n"
 }
 
+test "a heading ends with the step's number if it has a label" {
+  trick = script.parse("deck AS\ncut 1")
+  line = trick.lines[0]
+  expect after_line(line, 1, trick.start) == "line 2: cut 1\n  1 | [AS]\n\n"
+  expect after_line(Line { ..line, text: "cut 2-1", label: "2-1" }, 1, trick.start)
+    == "line 2: cut 2-1 (2-1 = 1)\n  1 | [AS]\n\n"
+}
+
 test "success says how many reveals were checked" {
   expect success(script.parse("deck AS\ncut 1"))
     == "Every move is possible, but there's no reveal to check.\n"
@@ -17,6 +25,10 @@ test "success says how many reveals were checked" {
 
 test "each fault is explained" {
   queen = Card.suited(:queen, :hearts)
+  expect explain(:no_card(:up), 52) == "the deck has no face-up card"
+  expect explain(:below_one(-2), 52) == "the sum comes to -2, but it has to be 1 or more"
+  expect explain(:too_large(9_223_372_036_854_775_808), 52)
+    == "the sum comes to 9223372036854775808, which is too large to work with"
   expect explain(:packet_too_large(53), 52)
     == "can't lift 53 cards, since the deck holds only 52 cards"
   expect explain(:past_the_bottom(2), 1)

@@ -103,7 +103,10 @@ fn check(trick: Trick) -> u8 {
   claim never uses Stdout except [io.write_stdout]
 
   io.write_stdout(display.opening(trick.start))
-  outcome = trick.rehearse((line, deck) => io.write_stdout(display.after_line(line, deck)))
+  outcome = trick.rehearse((line, number, deck) => {
+    io.write_stdout(display.after_line(line, number, deck))
+  })
+
   if outcome is some(stop) {
     return reject(trick.lines[stop.at].number, display.explain(stop.fault, trick.start.cards.size))
   }

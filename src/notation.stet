@@ -3,7 +3,7 @@
 import ./card { Card, card_named, run_between }
 import ./deck { Facing, Placed }
 import ./splitting { words_of }
-import ./sum { Count }
+import ./sum { Count, Sum }
 import ./trick { Line, Reveal, Step }
 
 // A word's mark for a facing, and the word without it.
@@ -52,14 +52,14 @@ pub spec fn position_of(word: Str, deck_size: Count) -> Count? {
 // The step that some words stand for, or none if they're malformed.
 pub spec fn step_of(keyword: Str, operands: [Str], deck_size: Count) -> Step? {
   verb = keyword.lower_ascii()
-  if verb == "cut" and operands.size == 1 { return Step.cut(try count_of(operands[0])) }
+  if verb == "cut" and operands.size == 1 { return Step.cut(Sum.of(try count_of(operands[0]))) }
   if verb == "turnover" and operands.size == 1 {
-    if operands[0].lower_ascii() == "all" { return Step.turn_over(deck_size) }
-    return Step.turn_over(try count_of(operands[0]))
+    if operands[0].lower_ascii() == "all" { return Step.turn_over(Sum.of(deck_size)) }
+    return Step.turn_over(Sum.of(try count_of(operands[0])))
   }
 
   if verb != "reveal" or operands.size != 2 { return none }
-  position = try position_of(operands[0], deck_size)
+  position = Sum.of(try position_of(operands[0], deck_size))
   Step.show(Reveal { position, card: try card_of(operands[1]), facing: mark_of(operands[1]) })
 }
 

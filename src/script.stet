@@ -3,7 +3,7 @@ import ./card { Card, run }
 import ./deck { Deck, Facing, Placed }
 import ./notation
 import ./splitting { plain_text, words_of }
-import ./sum { Count }
+import ./sum { Count, Sum }
 import ./trick { Line, Reveal, Step, Trick }
 
 pub type ScriptError = malformed(line_number: Int, reason: Text) | no_deck
@@ -131,18 +131,18 @@ fn parse_step(keyword: Str, operands: [Str], deck_size: Count) -> Step {
   match keyword.lower_ascii() {
     "cut" => {
       [count] = operands else refuse("a cut takes one number, as in `cut 3`")
-      :cut(parse_count(count, "a number of cards"))
+      :cut(Sum.of(parse_count(count, "a number of cards")))
     }
     "turnover" => {
       [count] = operands else refuse("a turnover takes one number or `all`, as in `turnover 3`")
-      if count.lower_ascii() == "all" { return :turn_over(deck_size) }
-      :turn_over(parse_count(count, "a number of cards or `all`"))
+      if count.lower_ascii() == "all" { return :turn_over(Sum.of(deck_size)) }
+      :turn_over(Sum.of(parse_count(count, "a number of cards or `all`")))
     }
     "reveal" => {
       [position, word] =
         operands else refuse("a reveal takes a position and a card, as in `reveal 3 QH`")
       (card, facing) = parse_card(word)
-      :show(Reveal { position: parse_position(position, deck_size), card, facing })
+      :show(Reveal { position: Sum.of(parse_position(position, deck_size)), card, facing })
     }
     else => refuse("expected deck, cut, turnover or reveal, but found `{keyword}`")
   }

@@ -35,18 +35,18 @@ test "a run stays within one suit" {
 
 test "each kind of step, in either case" {
   expect steps_of("DECK AS 2S 3S\ncut 2\nTurnover 1\nturnover ALL")
-    == [:cut(2), :turn_over(1), :turn_over(3)]
+    == [:cut(Sum.of(2)), :turn_over(Sum.of(1)), :turn_over(Sum.of(3))]
   expect steps_of("deck AS 2S 3S\nreveal 2 AS\nreveal top ^AS\nreveal bottom [as]") == [
-    :show(Reveal { position: 2, card: ace }),
-    :show(Reveal { position: 1, card: ace, facing: :up }),
-    :show(Reveal { position: 3, card: ace, facing: :down }),
+    :show(Reveal { position: Sum.of(2), card: ace }),
+    :show(Reveal { position: Sum.of(1), card: ace, facing: :up }),
+    :show(Reveal { position: Sum.of(3), card: ace, facing: :down }),
   ]
 }
 
 test "comments and blank lines are counted, however lines end" {
   source = ["\u{FEFF}deck AS # one card", "", "# cut 5", " cut\t\u{A0}1# again"]
   expect parse(source.join(each("\n", "\r\n", "\r"))).lines
-    == [Line { number: 4, text: "cut 1", step: :cut(1) }]
+    == [Line { number: 4, text: "cut 1", step: :cut(Sum.of(1)) }]
 }
 
 test "a comment needn't be UTF-8" {
