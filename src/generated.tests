@@ -14,13 +14,25 @@ type Pick = suited(RankAt, SuitAt) | joker | again(u8)
 
 type Dealt = one(Pick, is_up: Bool?) | run(RankAt, RankAt, SuitAt, is_up: Bool?)
 type DeckLine = List<Dealt> where it.size > 0
-type Place = top | bottom | numbered(u16)
+type Place = top | bottom | numbered(u16) | summed(u16, Terms)
+
+table Word   | text: Str {
+  one        | "1"
+  all        | "all"
+  first_down | "firstdown"
+  first_up   | "firstup"
+  largest    | "9223372036854775807"
+}
+
+// Each has a flag that says whether it's subtracted.
+type Terms = List<(Bool, Word)> where it.size <= 3
 
 // `peek` reveals the card that's really there, so that tricks often run to their end.
 type Action =
   | cut(u16)
   | turnover(u16)
   | turnover_all
+  | move_by_sum(Word, Terms, is_turnover: Bool)
   | peek(Place, is_marked: Bool)
   | guess(Place, Pick, is_up: Bool?)
   | nothing
@@ -93,12 +105,25 @@ fn Draft.word(self, dealt: Dealt) -> Text {
   }
 }
 
+fn sum_text(first: Str, terms: Terms) -> Text {
+  first
+    + terms
+      .map(((is_subtracted, word)) => (if is_subtracted { "-" } else { "+" }) + word.text)
+      .join("")
+}
+
 // A place's word and its position, which is at most `limit`.
 fn Draft.place(self, place: Place, limit: Int) -> (Text, Int) {
   match place {
     :top => ("top", 1)
     :bottom => ("bottom", @model.hand.size)
     :numbered(drawn) => ("{Int(drawn) % limit + 1}", Int(drawn) % limit + 1)
+    :summed(drawn, terms) => {
+      // The terms cancel out, so that the position is known.
+      position = Int(drawn) % limit + 1
+      opposites = terms.map(((is_subtracted, word)) => (not is_subtracted, word))
+      (sum_text(sum_text("{position}", terms), opposites), position)
+    }
   }
 }
 
@@ -108,6 +133,8 @@ fn Draft.line(self, action: Action) -> Text {
     :cut(drawn) => "cut {@number(drawn)}"
     :turnover(drawn) => "turnover {@number(drawn)}"
     :turnover_all => "turnover all"
+    :move_by_sum(first, terms, is_turnover) =>
+      "{if is_turnover { "turnover" } else { "cut" }} {sum_text(first.text, terms)}"
     :peek(place, is_marked) => {
       (word, position) = @place(place, hand.size)
       held = hand[position - 1]
@@ -163,7 +190,11 @@ const malformed_lines: List<Text> = [
   "cut",
   "cut 0",
   "cut -1",
-  "cut all",
+  "cut all-",
+  "cut 1 + 1",
+  "cut 1+0",
+  "cut 1+-1",
+  "cut 9223372036854775808-1",
   "cut top",
   "cut 1 1",
   "cut 9223372036854775808",
@@ -178,7 +209,7 @@ const malformed_lines: List<Text> = [
   "reveal AS",
   "reveal AS 1",
   "reveal 0 AS",
-  "reveal all AS",
+  "reveal top+1 AS",
   "reveal 1 AS..AS",
   "reveal 1 [AS",
   "reveal 1 ^[AS]",

@@ -146,3 +146,20 @@ test "a reader that goes away ends the command with 141" with scenarios {
     expect process.wait_for_exit(1m) == 141
   })
 }
+
+test "a sum needs no choice, and sees the deck as it lies" with scenarios {
+  source =
+    "deck AS 2S ^QH 4S\ncut firstup-1\ncut all\nreveal top ^QH\nturnover 1\nreveal firstup QH\n"
+  with_tool(() => {
+    expect run_command("-", input: source) == CommandResult {
+      exit_code: 1,
+      stdout: legend
+        + "start: 4 cards\n  1 | [AS]  [2S]  ^QH   [4S]\n\n"
+        + "line 2: cut firstup-1 (firstup-1 = 2)\n  1 | ^QH   [4S]  [AS]  [2S]\n\n"
+        + "line 3: cut all\n  1 | ^QH   [4S]  [AS]  [2S]\n\n"
+        + "line 4: reveal top ^QH\n  1 | ^QH   [4S]  [AS]  [2S]\n\n"
+        + "line 5: turnover 1\n  1 | [QH]  [4S]  [AS]  [2S]\n\n",
+      stderr: "cardcheck: line 6: the deck has no face-up card\n",
+    }
+  })
+}

@@ -8,6 +8,7 @@ pub const ranks: List<Text> = ["A", "2", "3", "4", "5", "6", "7", "8", "9", "10"
 pub const suits: List<Text> = ["S", "H", "D", "C"]
 const rank_names = "ace two three four five six seven eight nine ten jack queen king"
 const suit_names = "spades hearts diamonds clubs"
+const digit_set = ascii_set("0123456789")
 
 pub data Held { code: Text, is_up: Bool }
 
@@ -110,19 +111,18 @@ type Malformed { reason: Text }
 
 fn malformed(reason: Str) -> never { fail Malformed { reason } }
 
-fn number(word: Str, expected: Str) -> Int {
-  if word.trim_chars(ascii_set("0123456789")) != "" {
-    malformed("expected {expected}, but found `{word}`")
-  }
-
+fn number(digits: Str, is_alone: Bool) -> Int {
   var value: i128 = 0
-  for digit in word.bytes {
+  for digit in digits.bytes {
     value = value * 10 + i128(digit - '0')
-    if value > Int.max_value() { malformed("{word} is more cards than the deck holds") }
+    if value > Int.max_value() {
+      problem = if is_alone { "more cards than the deck holds" } else { "too large to work with" }
+      malformed("{digits} is {problem}")
+    }
   }
 
   if value == 0 {
-    malformed("cards are counted from 1, so {word} is too small")
+    malformed("cards are counted from 1, so {digits} is too small")
   }
 
   Int(value)
@@ -144,6 +144,8 @@ pub type Model {
   pub readonly hand: List<Held> = [],
   start: List<Held> = [],
   has_begun: Bool = false,
+  line_number: Int = 0,
+  ending: Text = "",  // of the heading for the line that's being read
   shown: Text = "",
   error: Text? = none,
   reveals: Int = 0,
@@ -153,8 +155,68 @@ pub fn Model.new() -> Model { Model {} }
 
 fn Model.only_holds(self) -> Text { "since the deck holds only {counted(@hand.size, "card")}" }
 
-fn Model.lift(edit self, count: Int, is_turnover: Bool) -> Text? {
-  if count > @hand.size { return "can't lift {count} cards, {@only_holds()}" }
+// The first fault is the one that counts. The rest of the script is only read for malformed lines.
+fn Model.fault(edit self, reason: Str) {
+  if @error is none { @error = "line {@line_number}: {reason}" }
+}
+
+fn Model.first(edit self, is_up: Bool) -> Int {
+  for at, held in @hand {
+    if held.is_up == is_up { return at + 1 }
+  }
+
+  @fault("the deck has no {side(is_up).replace(" ", "-")} card")
+  1
+}
+
+fn Model.term(edit self, term: Str, word: Str, expected: Str) -> Int {
+  match term.upper_ascii() {
+    "ALL" => return @hand.size
+    "FIRSTDOWN" => return @first(false)
+    "FIRSTUP" => return @first(true)
+    else => {}
+  }
+
+  if term != "" and term.trim_chars(digit_set) == "" { return number(term, term == word) }
+  malformed("expected {expected}, but found `{word}`")
+}
+
+// What a sum in a word comes to, found a character at a time.
+fn Model.total(edit self, sum: Str, word: Str, expected: Str) -> i128 {
+  var total: i128 = 0, sign: i128 = 1, term = ""
+  for char in "{sum}+".chars {
+    if char is '+' | '-' {
+      total += sign * @term(replace(edit term, ""), word, expected)
+      sign = if char == '+' { 1 } else { -1 }
+    } else {
+      term.push_char(char)
+    }
+  }
+
+  total
+}
+
+fn Model.usable(edit self, total: i128) -> Int {
+  if 1 <= total <= Int.max_value() { return Int(total) }
+
+  problem = if total < 1 { "but it has to be 1 or more" } else { "which is too large to work with" }
+  @fault("the sum comes to {total}, {problem}")
+  1
+}
+
+// The number for a cut, a turnover or a reveal.
+fn Model.count(edit self, word: Str, expected: Str) -> Int {
+  total = @total(word, word, expected)
+  if word.upper_ascii() != "ALL" and word.trim_chars(digit_set) != "" {
+    @ending = " ({word} = {total})"
+  }
+
+  @usable(total)
+}
+
+fn Model.lift(edit self, word: Str, is_turnover: Bool) {
+  count = @count(word, if is_turnover { "a number of cards or `all`" } else { "a number of cards" })
+  if count > @hand.size { return @fault("can't lift {count} cards, {@only_holds()}") }
 
   var pile = List<Held>()
   for _ in 0..count {
@@ -163,37 +225,38 @@ fn Model.lift(edit self, count: Int, is_turnover: Bool) -> Text? {
   }
 
   @hand = pile + @hand
-  none
 }
 
-fn Model.look(edit self, position: Int, code: Str, is_up: Bool?) -> Text? {
+fn Model.look(edit self, position: Int, code: Str, is_up: Bool?) {
   @reveals += 1
-  if position > @hand.size { return "there's no position {position}, {@only_holds()}" }
+  if position > @hand.size {
+    return @fault("there's no position {position}, {@only_holds()}")
+  }
 
   held = @hand[position - 1]
   if held.code != code {
-    return "expected {named(code)} at position {position}, but found {named(held.code)}"
+    return @fault("expected {named(code)} at position {position}, but found {named(held.code)}")
   }
 
-  if is_up != (not held.is_up) { return none }
-  "expected {named(code)} to be {side(not held.is_up)} at position {position}, "
-    + "but it's {side(held.is_up)}"
+  if is_up != (not held.is_up) { return }
+  @fault(
+    "expected {named(code)} to be {side(not held.is_up)} at position {position}, "
+      + "but it's {side(held.is_up)}"
+  )
 }
 
-// Returns why the step doesn't work, if it's well formed and doesn't.
-fn Model.step(edit self, words: [Text]) -> Text? {
+fn Model.step(edit self, words: [Text]) {
   match words.map(word => word.upper_ascii()) {
-    ["CUT", _] => @lift(number(words[1], "a number of cards"), false)
+    ["CUT", _] => @lift(words[1], false)
     ["CUT", ..] => malformed("a cut takes one number, as in `cut 3`")
-    ["TURNOVER", "ALL"] => @lift(@hand.size, true)
-    ["TURNOVER", _] => @lift(number(words[1], "a number of cards or `all`"), true)
+    ["TURNOVER", _] => @lift(words[1], true)
     ["TURNOVER", ..] => malformed("a turnover takes one number or `all`, as in `turnover 3`")
     ["REVEAL", place, _] => {
       card = one_card(words[2])
       position = match place {
         "TOP" => 1
         "BOTTOM" => @hand.size
-        else => number(words[1], "a position, `top` or `bottom`")
+        else => @count(words[1], "a position, `top` or `bottom`")
       }
 
       @look(position, card.codes[0], card.is_up)
@@ -225,12 +288,11 @@ pub fn Model.read_line(edit self, line_number: Int, words: [Text]) {
   }
 
   @has_begun = true
-  error = @step(words)
-  if @error is not none { return }
-  if error is some(reason) {
-    @error = "line {line_number}: {reason}"
-  } else {
-    @shown += "line {line_number}: {words.join(" ")}\n{picture(@hand)}"
+  @line_number = line_number
+  @ending = ""
+  @step(words)
+  if @error is none {
+    @shown += "line {line_number}: {words.join(" ")}{@ending}\n{picture(@hand)}"
   }
 }
 

@@ -3,7 +3,7 @@
 import ./card { Card, card_named, run_between }
 import ./deck { Facing, Placed }
 import ./splitting { words_of }
-import ./sum { Count, Sum }
+import ./sum { Amount, Count, Sum, Term }
 import ./trick { Line, Reveal, Step }
 
 // A word's mark for a facing, and the word without it.
@@ -44,22 +44,50 @@ pub spec fn count_of(word: [u8]) -> Count? {
   if 1 <= number <= Int.max_value() { number } else { none }
 }
 
-pub spec fn position_of(word: Str, deck_size: Count) -> Count? {
-  if word.lower_ascii() == "top" { return 1 }
-  if word.lower_ascii() == "bottom" { deck_size } else { count_of(word) }
+pub spec fn amount_of(word: Str, deck_size: Count) -> Amount? {
+  if word.lower_ascii() == "all" { return Amount.number(deck_size) }
+  if word.lower_ascii() == "firstdown" { return Amount.first(:down) }
+  if word.lower_ascii() == "firstup" { return Amount.first(:up) }
+  Amount.number(try count_of(word))
+}
+
+const plus_or_minus = ascii_set("+-")
+
+// A sum is one or more terms, with a + or a - between each and the next.
+pub spec fn sum_of(text: Str, deck_size: Count) -> Sum? {
+  words = text.split_in(plus_or_minus)
+  if any word in words { amount_of(word, deck_size) is none } { return none }
+
+  signs = ['+'] + text.bytes.filter(byte => plus_or_minus.has(byte))
+  terms = range_list(0, words.size).map(at => Term {
+    amount: amount_of(words[at], deck_size) else :number(1),
+    is_subtracted: signs.get(at) == '-',
+  })
+
+  Sum { terms }
+}
+
+pub spec fn position_of(word: Str, deck_size: Count) -> Sum? {
+  if word.lower_ascii() == "top" { return Sum.of(1) }
+  if word.lower_ascii() == "bottom" { Sum.of(deck_size) } else { sum_of(word, deck_size) }
+}
+
+// What a heading calls its step's number, given the word after the keyword.
+pub spec fn label_of(word: Str) -> Str? {
+  if word.size > 0 and every byte in word.bytes { '0' <= byte <= '9' } { return none }
+  if word.lower_ascii() is "all" | "top" | "bottom" { none } else { word }
 }
 
 // The step that some words stand for, or none if they're malformed.
 pub spec fn step_of(keyword: Str, operands: [Str], deck_size: Count) -> Step? {
   verb = keyword.lower_ascii()
-  if verb == "cut" and operands.size == 1 { return Step.cut(Sum.of(try count_of(operands[0]))) }
+  if verb == "cut" and operands.size == 1 { return Step.cut(try sum_of(operands[0], deck_size)) }
   if verb == "turnover" and operands.size == 1 {
-    if operands[0].lower_ascii() == "all" { return Step.turn_over(Sum.of(deck_size)) }
-    return Step.turn_over(Sum.of(try count_of(operands[0])))
+    return Step.turn_over(try sum_of(operands[0], deck_size))
   }
 
   if verb != "reveal" or operands.size != 2 { return none }
-  position = Sum.of(try position_of(operands[0], deck_size))
+  position = try position_of(operands[0], deck_size)
   Step.show(Reveal { position, card: try card_of(operands[1]), facing: mark_of(operands[1]) })
 }
 
@@ -84,7 +112,10 @@ pub spec fn step_numbers(texts: [Str], count: Int) -> [Int] {
 pub spec fn has_line(texts: [Str], line: Line, deck_size: Int) -> Bool {
   text = texts.get(line.number - 1) else return false
   words = words_of(text)
-  line.text == words.join(" ") and step_on(words, deck_size) == line.step
+  line.text == words.join(" ")
+    and step_on(words, deck_size) == line.step
+    and words.size > 1
+    and line.label == label_of(words[1])
 }
 
 spec fn step_on(words: [Str], deck_size: Int) -> Step? {

@@ -3,13 +3,18 @@ import ./card { Card, run }
 import ./deck { Deck, Facing, Placed }
 import ./notation
 import ./splitting { plain_text, words_of }
-import ./sum { Count, Sum }
+import ./sum { Amount, Count, Sum, Term }
 import ./trick { Line, Reveal, Step, Trick }
 
 pub type ScriptError = malformed(line_number: Int, reason: Text) | no_deck
 
 // What's wrong with a line.
 type Mistake { reason: Text }
+
+// A word that has sums in it, and what an error should say was expected there.
+type Operand { word: Str, expected: Str }
+
+const signs = ascii_set("+-")
 
 // Reads a whole script, or fails at its first malformed line.
 pub fn parse(source: [u8]) -> Trick { parse_lines(plain_text(source).lines()) }
@@ -69,7 +74,7 @@ fn parse_lines(texts: [Str]) -> Trick {
         deck_size = Count.of(cards.size)
           else refuse("expected the deck first, as in `deck AS 2H 3C`, but found `{first}`")
         step = parse_step(first, words[1..], deck_size)
-        lines.push(Line { number, text: words.join(" "), step })
+        lines.push(Line { number, text: words.join(" "), label: label_for(words[1]), step })
       }
     } catch Mistake { reason } {
       fail ScriptError.malformed(number, reason + stray_character_advice(words))
@@ -130,42 +135,78 @@ fn parse_step(keyword: Str, operands: [Str], deck_size: Count) -> Step {
 
   match keyword.lower_ascii() {
     "cut" => {
-      [count] = operands else refuse("a cut takes one number, as in `cut 3`")
-      :cut(Sum.of(parse_count(count, "a number of cards")))
+      [word] = operands else refuse("a cut takes one number, as in `cut 3`")
+      :cut(parse_sum(word, Operand { word, expected: "a number of cards" }, deck_size))
     }
     "turnover" => {
-      [count] = operands else refuse("a turnover takes one number or `all`, as in `turnover 3`")
-      if count.lower_ascii() == "all" { return :turn_over(Sum.of(deck_size)) }
-      :turn_over(Sum.of(parse_count(count, "a number of cards or `all`")))
+      [word] = operands else refuse("a turnover takes one number or `all`, as in `turnover 3`")
+      :turn_over(
+        parse_sum(word, Operand { word, expected: "a number of cards or `all`" }, deck_size)
+      )
     }
     "reveal" => {
       [position, word] =
         operands else refuse("a reveal takes a position and a card, as in `reveal 3 QH`")
       (card, facing) = parse_card(word)
-      :show(Reveal { position: Sum.of(parse_position(position, deck_size)), card, facing })
+      :show(Reveal { position: parse_position(position, deck_size), card, facing })
     }
     else => refuse("expected deck, cut, turnover or reveal, but found `{keyword}`")
   }
 }
 
-fn parse_position(word: Str, deck_size: Count) -> Count {
+// A heading gives what its step's sum came to, unless the line already says so plainly.
+fn label_for(word: Str) -> Text? {
+  claim result == notation.label_of(word)
+
+  if is_number(word) or word.lower_ascii() is "all" | "top" | "bottom" { none } else { "{word}" }
+}
+
+fn parse_position(word: Str, deck_size: Count) -> Sum {
   match word.lower_ascii() {
-    "top" => 1
-    "bottom" => deck_size
-    else => parse_count(word, "a position, `top` or `bottom`")
+    "top" => Sum.of(1)
+    "bottom" => Sum.of(deck_size)
+    else => parse_sum(word, Operand { word, expected: "a position, `top` or `bottom`" }, deck_size)
   }
 }
 
-fn parse_count(word: Str, expected: Str) -> Count {
-  claim succeeds == (notation.count_of(word) is not none)
-  claim if succeeds { notation.count_of(word) == result }
+fn parse_sum(text: Str, operand: Operand, deck_size: Count) -> Sum {
+  claim succeeds == (notation.sum_of(text, deck_size) is not none)
+  claim if succeeds { notation.sum_of(text, deck_size) == result }
 
-  if not word.bytes.all(byte => byte.is_digit()) {
-    refuse("expected {expected}, but found `{word}`")
+  joins = text.bytes.filter(byte => signs.has(byte))
+  var terms = List<Term>()
+  for at, word in text.split_in(signs) {
+    amount = parse_amount(word, operand, deck_size)
+    terms.push(Term { amount, is_subtracted: at > 0 and joins[at - 1] == '-' })
   }
 
-  number = word.to_int() else refuse("{word} is more cards than the deck holds")
-  Count.of(number) else refuse("cards are counted from 1, so {word} is too small")
+  Sum { terms }
+}
+
+fn parse_amount(word: Str, operand: Operand, deck_size: Count) -> Amount {
+  claim succeeds == (notation.amount_of(word, deck_size) is not none)
+  claim if succeeds { notation.amount_of(word, deck_size) == result }
+
+  if is_number(word) { return :number(parse_count(word, operand)) }
+  match word.lower_ascii() {
+    "all" => :number(deck_size)
+    "firstdown" => :first(:down)
+    "firstup" => :first(:up)
+    else => refuse("expected {operand.expected}, but found `{operand.word}`")
+  }
+}
+
+fn is_number(word: Str) -> Bool {
+  not word.is_empty() and word.bytes.all(byte => byte.is_digit())
+}
+
+fn parse_count(digits: Str, operand: Operand) -> Count {
+  number = digits.to_int() else {
+    if digits == operand.word { refuse("{digits} is more cards than the deck holds") }
+    refuse("{digits} is too large to work with")
+  }
+
+  Count.of(number) else refuse("cards are counted from 1, so {digits} is too small")
 }
 
 // Takes the mark for a facing off a word, if it has one.

@@ -43,6 +43,23 @@ test "each kind of step, in either case" {
   ]
 }
 
+test "a sum has numbers, `all`, `firstdown` and `firstup`, in either case" {
+  terms = [
+    Term { amount: :number(2) },
+    Term { amount: :first(:down), is_subtracted: true },
+    Term { amount: :first(:up) },
+    Term { amount: :number(10), is_subtracted: true },
+  ]
+
+  expect steps_of("deck AS 2S\ncut All-firstdown+FIRSTUP-010") == [:cut(Sum { terms })]
+}
+
+test "only a sum that isn't just a number or `all` has a label" {
+  lines =
+    parse("deck AS\ncut 01\ncut ALL\nreveal Top AS\nreveal bottom AS\ncut 2-1\ncut FirstUp").lines
+  expect lines.map(line => line.label else "") == ["", "", "", "", "2-1", "FirstUp"]
+}
+
 test "comments and blank lines are counted, however lines end" {
   source = ["\u{FEFF}deck AS # one card", "", "# cut 5", " cut\t\u{A0}1# again"]
   expect parse(source.join(each("\n", "\r\n", "\r"))).lines
@@ -76,7 +93,7 @@ test "a line with the wrong words says how to write it" {
 }
 
 test "a bad number is refused" {
-  word = each("-1", "+1", "1.5", "two")
+  word = each("-1", "+1", "1.5", "two", "1+", "2--1", "2*1", "top+1", "bottom-1", "1..2")
   expect reason_for("cut {word}") == "expected a number of cards, but found `{word}`"
   expect reason_for("turnover {word}") == "expected a number of cards or `all`, but found `{word}`"
   expect reason_for("reveal {word} AS")
@@ -84,10 +101,12 @@ test "a bad number is refused" {
 }
 
 test "a number out of range is refused" {
-  expect reason_for(each("cut 0", "turnover 0", "reveal 0 AS"))
+  expect reason_for(each("cut 0", "turnover 0", "reveal 0 AS", "cut 1+0"))
     == "cards are counted from 1, so 0 is too small"
   expect reason_for("cut 18446744073709551617")
     == "18446744073709551617 is more cards than the deck holds"
+  expect reason_for("cut 18446744073709551617-1")
+    == "18446744073709551617 is too large to work with"
 }
 
 test "a bad card is refused" {
