@@ -1,6 +1,6 @@
 // What the magician sees: the deck after each step, and why a trick fails.
 import ./deck { Deck, Placed }
-import ./trick { Fault, Line, Trick, cards_after, number_at }
+import ./trick { Fault, Line, Trick, cards_after }
 
 // Ten to a row makes a position easy to count to, and fits in 80 columns.
 const cards_per_row = 10
@@ -8,10 +8,10 @@ const column_width = "[10H] ".size
 
 const legend = "The top card comes first. [AS] is face down, and ^AS is face up.\n\n"
 
-// What's shown once `count` of a trick's steps are done: the last of them, with the deck it left.
-pub spec fn shown_after(trick: Trick, count: Int) -> [u8] {
-  line = trick.lines.get(count - 1) else return start_shown(trick.start.cards)
-  step_shown(line, number_at(trick, count - 1), cards_after(trick, count))
+// What's shown once `count` of a way's steps are done: the last of them, with the deck it left.
+pub spec fn shown_after(trick: Trick, way: [Int], count: Int) -> [u8] {
+  if not 1 <= count <= min(way.size, trick.lines.size) { return start_shown(trick.start.cards) }
+  step_shown(trick.lines[count - 1], way[count - 1], cards_after(trick, way[..count]))
 }
 
 spec fn start_shown(cards: [Placed]) -> [u8] {
@@ -67,6 +67,9 @@ pub fn explain(fault: Fault, deck_size: Size) -> Text {
     :no_card(facing) => "the deck has no face-{facing.name} card"
     :below_one(value) => "the sum comes to {value}, but it has to be 1 or more"
     :too_large(value) => "the sum comes to {value}, which is too large to work with"
+    :nothing_to_choose(_, high) if high < 1 =>
+      "there's nothing to choose, since the range's end comes to {high}"
+    :nothing_to_choose(low, high) => "there's nothing to choose, since {low} is above {high}"
     :packet_too_large(count) => "can't lift {count} cards, since {holds}"
     :past_the_bottom(position) => "there's no position {position}, since {holds}"
     :wrong_card(position, expected, found) =>

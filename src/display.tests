@@ -29,6 +29,9 @@ test "each fault is explained" {
   expect explain(:below_one(-2), 52) == "the sum comes to -2, but it has to be 1 or more"
   expect explain(:too_large(9_223_372_036_854_775_808), 52)
     == "the sum comes to 9223372036854775808, which is too large to work with"
+  expect explain(:nothing_to_choose(4, 3), 52) == "there's nothing to choose, since 4 is above 3"
+  expect explain(:nothing_to_choose(1, 0), 1)
+    == "there's nothing to choose, since the range's end comes to 0"
   expect explain(:packet_too_large(53), 52)
     == "can't lift 53 cards, since the deck holds only 52 cards"
   expect explain(:past_the_bottom(2), 1)

@@ -5,7 +5,7 @@ import system
 import ./display
 import ./script
 import ./splitting { plain_text }
-import ./trick { Trick, first_steps_work, is_first_fault }
+import ./trick { Trick, first_way_from, is_next_fault }
 
 // A reader such as `head` may stop early. As other commands do, this one then ends quietly.
 const closed_pipe_exit_code: u8 = 141
@@ -69,30 +69,31 @@ fn main() -> u8 {
 }
 
 fn check(trick: Trick) -> u8 {
+  spec way = first_way_from(trick, [])
+
   // The starting deck is written first. Then comes each step that works, once and in order, with
   // the deck that it really left. The verdict is last, and only if they all work.
   claim before io.write_stdout(text) {
     done = io.write_stdout.calls.size
-    first_steps_work(trick, done)
-      and if done <= trick.lines.size {
-        text == display.shown_after(trick, done)
-      } else {
-        text == display.success(trick).bytes
-      }
+    if done <= way.size {
+      text == display.shown_after(trick, way, done)
+    } else {
+      way.size == trick.lines.size and text == display.success(trick).bytes
+    }
   }
 
   // A trick that works is shown to its end.
-  claim if succeeds and first_steps_work(trick, trick.lines.size) {
+  claim if succeeds and way.size == trick.lines.size {
     result == 0 and io.write_stdout.calls.size == trick.lines.size + 2 and report never called
   }
 
   // Any other is shown up to its first fault, which is reported at that step's line.
-  claim if succeeds and not first_steps_work(trick, trick.lines.size) {
-    result == 1 and reject called
-  }
+  claim if succeeds and way.size != trick.lines.size { result == 1 and reject called }
 
   claim before display.explain(fault, deck_size) {
-    is_first_fault(trick, steps_shown(), fault) and deck_size == trick.start.cards.size
+    steps_shown() == way.size
+      and is_next_fault(trick, way, fault)
+      and deck_size == trick.start.cards.size
   }
 
   claim before reject(line_number, _) { trick.lines.get(steps_shown())?.number == line_number }
@@ -103,12 +104,15 @@ fn check(trick: Trick) -> u8 {
   claim never uses Stdout except [io.write_stdout]
 
   io.write_stdout(display.opening(trick.start))
-  outcome = trick.rehearse((line, number, deck) => {
+  outcome = trick.rehearse([], (line, number, deck) => {
     io.write_stdout(display.after_line(line, number, deck))
   })
 
-  if outcome is some(stop) {
-    return reject(trick.lines[stop.at].number, display.explain(stop.fault, trick.start.cards.size))
+  if outcome.fault is some(fault) {
+    return reject(
+      trick.lines[outcome.way.size].number,
+      display.explain(fault, trick.start.cards.size),
+    )
   }
 
   io.write_stdout(display.success(trick))

@@ -1,11 +1,12 @@
-// Sums such as all-firstup+1, and what they come to.
+// Sums such as all-a+1, and what they come to.
 import ./deck { Facing, Placed }
 
 // A number of cards, or a position counted from the top card, which is 1.
 pub type Count = Int where it >= 1
 
-// `first` is the position of the first card that faces that way.
-pub type Amount = number(Count) | first(Facing)
+// `first` is the position of the first card that faces that way. `chosen` is a name, as the index
+// of the step that chose it.
+pub type Amount = number(Count) | first(Facing) | chosen(at: Size)
 
 pub data Term { amount: Amount, is_subtracted: Bool = false }
 pub data Sum { terms: List<Term> }
@@ -25,24 +26,25 @@ pub spec fn has_value(sum: Sum, cards: [Placed]) -> Bool {
   not lacks(sum, cards, :down) and not lacks(sum, cards, :up)
 }
 
-// What a sum comes to, in arithmetic that has no limit.
-pub spec fn value_of(sum: Sum, cards: [Placed]) -> Int {
-  sum.terms.sum(term => term_value(term, cards))
+// What a sum comes to, in arithmetic that has no limit. `done` has the number of each step so far.
+pub spec fn value_of(sum: Sum, cards: [Placed], done: [Int]) -> Int {
+  sum.terms.sum(term => term_value(term, cards, done))
 }
 
-spec fn term_value(term: Term, cards: [Placed]) -> Int {
+spec fn term_value(term: Term, cards: [Placed], done: [Int]) -> Int {
   size = match term.amount {
     :number(number) => number
     :first(facing) => (cards.find_where(placed => placed.facing == facing) else 0) + 1
+    :chosen(at) => done.get(at) else 0
   }
 
   if term.is_subtracted { -size } else { size }
 }
 
 // An i128 has room for more terms than memory does, so no sum can overflow on its way.
-pub fn Sum.total(self, cards: [Placed]) -> i128 {
+pub fn Sum.total(self, cards: [Placed], done: [Int]) -> i128 {
   claim succeeds == has_value(self, cards)
-  claim if succeeds { result == value_of(self, cards) }
+  claim if succeeds { result == value_of(self, cards, done) }
   claim if fails NoCard { facing } { lacks(self, cards, facing) }
 
   var total: i128 = 0
@@ -50,6 +52,7 @@ pub fn Sum.total(self, cards: [Placed]) -> i128 {
     size = match term.amount {
       :number(number) => number
       :first(facing) => first_position(cards, facing)
+      :chosen(at) => done[at]
     }
 
     if term.is_subtracted { total -= size } else { total += size }

@@ -1,42 +1,56 @@
-// The steps of a trick, and what makes one fail.
+// The steps of a trick, what makes one fail, and how one way of choosing turns out.
+//
+// A way is written as a list with a number for each step that works. For a choice that's the number
+// that the spectator picked, and for any other step it's what its sum came to.
 import ./card { Card }
 import ./deck { Deck, Facing, Placed }
 import ./sum { Count, NoCard, Sum, has_value, lacks, value_of }
 
-pub type Step = cut(Sum) | turn_over(Sum) | show(Reveal)
+pub type Step = cut(Sum) | turn_over(Sum) | show(Reveal) | choose(low: Sum, high: Sum)
 
 // Either facing will do if there's none here.
 pub data Reveal { position: Sum, card: Card, facing: Facing? = none }
 
 // A step, with its line number and its words in the script. If its heading has to give the number
-// that it came to, `label` is what to call that.
+// that it came to, `label` is what to call that. A choice's label is its name.
 pub data Line { number: Int, text: Text, label: Text? = none, step: Step }
 
 pub data Trick { start: Deck, lines: List<Line> }
 
-// Where a trick went wrong. `at` is an index into its lines.
-pub data Stop { at: Size, fault: Fault }
+// How one way went. If there's a fault, it's in the step after the last that has a number.
+// `last_open` is the index of the last step that could have taken a higher number.
+pub data Rehearsal { way: List<Int>, fault: Fault?, last_open: Size? }
 
 // Why a step doesn't work.
 pub type Fault =
   | no_card(facing: Facing)
   | below_one(value: i128)
   | too_large(value: i128)
+  | nothing_to_choose(low: Count, high: i128)
   | packet_too_large(count: Count)
   | past_the_bottom(position: Count)
   | wrong_card(position: Count, expected: Card, found: Card)
   | wrong_facing(position: Count, expected: Facing, found: Placed)
 
-spec fn sum_in(step: Step) -> Sum {
+// The sums for the lowest and the highest number that a step may take. Only a choice has two.
+spec fn ends_of(step: Step) -> (Sum, Sum) {
   match step {
-    :cut(sum) | :turn_over(sum) => sum
-    :show(wanted) => wanted.position
+    :cut(sum) | :turn_over(sum) => (sum, sum)
+    :show(wanted) => (wanted.position, wanted.position)
+    :choose(low, high) => (low, high)
   }
 }
 
 // Whether a sum comes to a number that a step can use.
-spec fn is_count(sum: Sum, cards: [Placed]) -> Bool {
-  has_value(sum, cards) and 1 <= value_of(sum, cards) <= Int.max_value()
+spec fn is_count(sum: Sum, cards: [Placed], done: [Int]) -> Bool {
+  has_value(sum, cards) and 1 <= value_of(sum, cards, done) <= Int.max_value()
+}
+
+spec fn has_range(step: Step, cards: [Placed], done: [Int]) -> Bool {
+  (low, high) = ends_of(step)
+  is_count(low, cards, done)
+    and is_count(high, cards, done)
+    and value_of(low, cards, done) <= value_of(high, cards, done)
 }
 
 // Whether a step can be done with this number, and shows what the script says that it will.
@@ -46,22 +60,30 @@ spec fn fits(cards: [Placed], step: Step, number: Int) -> Bool {
     :show(wanted) => 1 <= number <= cards.size
       and cards[number - 1].card == wanted.card
       and (wanted.facing is none or wanted.facing == cards[number - 1].facing)
+    :choose(_, _) => true
   }
-}
-
-spec fn works(cards: [Placed], step: Step) -> Bool {
-  is_count(sum_in(step), cards) and fits(cards, step, value_of(sum_in(step), cards))
 }
 
 // Whether all that a fault says is true of this sum.
-spec fn explains_sum(fault: Fault, sum: Sum, cards: [Placed]) -> Bool {
+spec fn explains_sum(fault: Fault, sum: Sum, cards: [Placed], done: [Int]) -> Bool {
+  total = value_of(sum, cards, done)
   match fault {
     :no_card(facing) => lacks(sum, cards, facing)
-    :below_one(value) => has_value(sum, cards) and value == value_of(sum, cards) and value < 1
-    :too_large(value) =>
-      has_value(sum, cards) and value == value_of(sum, cards) and value > Int.max_value()
+    :below_one(value) => has_value(sum, cards) and value == total and value < 1
+    :too_large(value) => has_value(sum, cards) and value == total and value > Int.max_value()
     else => false
   }
+}
+
+// Whether all that a fault says is true of this step's sums.
+spec fn explains_range(fault: Fault, step: Step, cards: [Placed], done: [Int]) -> Bool {
+  (low, high) = ends_of(step)
+  if not is_count(low, cards, done) { return explains_sum(fault, low, cards, done) }
+  :nothing_to_choose(from, to) = fault else return explains_sum(fault, high, cards, done)
+  from == value_of(low, cards, done)
+    and has_value(high, cards)
+    and to == value_of(high, cards, done)
+    and from > to
 }
 
 // Whether all that a fault says is true of this step, when it's done with this number.
@@ -87,18 +109,13 @@ spec fn explains_misfit(fault: Fault, cards: [Placed], step: Step, number: Int) 
   }
 }
 
-spec fn explains(fault: Fault, cards: [Placed], step: Step) -> Bool {
-  if not is_count(sum_in(step), cards) { return explains_sum(fault, sum_in(step), cards) }
-  explains_misfit(fault, cards, step, value_of(sum_in(step), cards))
-}
-
 // The cards after a step, in the spec's words.
 spec fn after_step(cards: [Placed], step: Step, number: Int) -> [Placed] {
   if not fits(cards, step, number) { return cards }
   match step {
     :cut(_) => cards[number..] + cards[..number]
     :turn_over(_) => cards[..number].reversed().map(other_side_up) + cards[number..]
-    :show(_) => cards
+    :show(_) | :choose(_, _) => cards
   }
 }
 
@@ -112,71 +129,121 @@ spec fn other_side_up(placed: Placed) -> Placed {
   }
 }
 
-// The cards after the trick's first `count` steps.
-pub spec fn cards_after(trick: Trick, count: Int) -> [Placed] {
+// The cards after the trick's first steps, when they're done with these numbers.
+pub spec fn cards_after(trick: Trick, done: [Int]) -> [Placed] {
   // The script's `all` and `bottom` are read as the starting deck's size, so they rely on this.
   claim result.size == trick.start.cards.size
 
-  if count <= 0 or count > trick.lines.size { return trick.start.cards }
-  cards = cards_after(trick, count - 1)
-  step = trick.lines[count - 1].step
-  after_step(cards, step, value_of(sum_in(step), cards))
+  if done.size == 0 or done.size > trick.lines.size { return trick.start.cards }
+  last = done.size - 1
+  after_step(cards_after(trick, done[..last]), trick.lines[last].step, done[last])
 }
 
-// The number that the step at `at` comes to.
-pub spec fn number_at(trick: Trick, at: Int) -> Int {
-  line = trick.lines.get(at) else return 0
-  value_of(sum_in(line.step), cards_after(trick, at))
+// The lowest and the highest number that the next step may take.
+pub spec fn lowest_next(trick: Trick, done: [Int]) -> Int {
+  line = trick.lines.get(done.size) else return 0
+  value_of(ends_of(line.step).0, cards_after(trick, done), done)
 }
 
-pub spec fn first_steps_work(trick: Trick, count: Int) -> Bool {
-  every at, line in trick.lines {
-    if at < count { works(cards_after(trick, at), line.step) }
-  }
+pub spec fn highest_next(trick: Trick, done: [Int]) -> Int {
+  line = trick.lines.get(done.size) else return 0
+  value_of(ends_of(line.step).1, cards_after(trick, done), done)
 }
 
-// Whether the step at `at` is the trick's first that doesn't work, and `fault` is true of it.
-pub spec fn is_first_fault(trick: Trick, at: Int, fault: Fault) -> Bool {
-  0 <= at < trick.lines.size
-    and first_steps_work(trick, at)
-    and not works(cards_after(trick, at), trick.lines[at].step)
-    and explains(fault, cards_after(trick, at), trick.lines[at].step)
+// Whether there's a next step, and it works.
+pub spec fn next_works(trick: Trick, done: [Int]) -> Bool {
+  line = trick.lines.get(done.size) else return false
+  cards = cards_after(trick, done)
+  has_range(line.step, cards, done) and fits(cards, line.step, lowest_next(trick, done))
 }
 
-// Does the steps in order, and after each one that works, passes its number and the deck to
-// `watch`. Returns none if they all do.
-pub fn Trick.rehearse<E>(self, watch: fn(Line, Count, Deck) fails E) -> Stop? {
-  // A trick passes exactly when every move is possible and every reveal is right.
-  claim if succeeds { (result is none) == first_steps_work(self, @lines.size) }
+// Whether the trick's first steps all work, and really could take these numbers.
+pub spec fn can_happen(trick: Trick, done: [Int]) -> Bool {
+  claim if result { done.size <= trick.lines.size }
+
+  number = done.last() else return true
+  earlier = done[..done.size - 1]
+  can_happen(trick, earlier)
+    and next_works(trick, earlier)
+    and lowest_next(trick, earlier) <= number <= highest_next(trick, earlier)
+}
+
+// The way that goes on from `done` with the lowest numbers, to the trick's end or its first fault.
+pub spec fn first_way_from(trick: Trick, done: [Int]) -> [Int] {
+  decreases trick.lines.size - done.size
+
+  if not next_works(trick, done) { return done }
+  first_way_from(trick, done + [lowest_next(trick, done)])
+}
+
+// Whether there's a next step that doesn't work, and all that `fault` says is true of it.
+pub spec fn is_next_fault(trick: Trick, done: [Int], fault: Fault) -> Bool {
+  line = trick.lines.get(done.size) else return false
+  cards = cards_after(trick, done)
+  if next_works(trick, done) { return false }
+  if not has_range(line.step, cards, done) { return explains_range(fault, line.step, cards, done) }
+  explains_misfit(fault, cards, line.step, lowest_next(trick, done))
+}
+
+// Does the steps in order, from the starting deck. The first ones take the numbers in `begun`, and
+// the rest take the lowest that they can. After each step that works, `watch` gets its number and
+// the deck.
+pub fn Trick.rehearse<E>(self, begun: [Int], watch: fn(Line, Int, Deck) fails E) -> Rehearsal {
+  proved require can_happen(self, begun)
+  claim if succeeds { result.way == first_way_from(self, begun) }
+
+  // A way passes exactly when every move is possible and every reveal is right.
+  claim if succeeds { (result.fault is none) == (result.way.size == @lines.size) }
 
   // Otherwise it stops at the first step that doesn't work, for a reason that's true.
-  claim if succeeds and result is some(stop) { is_first_fault(self, stop.at, stop.fault) }
+  claim if succeeds and result.fault is some(fault) { is_next_fault(self, result.way, fault) }
 
-  var deck = copy @start
+  var deck = copy @start, way = List<Int>(), last_open: Size? = none
+  way.reserve(@lines.size)
   for at, line in @lines {
-    invariant deck.cards == cards_after(self, at) and first_steps_work(self, at)
+    (low, high) = range_of(line.step, deck, way) catch fault {
+      return Rehearsal { way, fault, last_open }
+    }
 
-    number = number_for(line.step, deck) catch fault { return Stop { at, fault } }
-    if perform(edit deck, line.step, number) is some(fault) { return Stop { at, fault } }
+    number = if at < begun.size { begun[at] } else { low }
+    if perform(edit deck, line.step, number) is some(fault) {
+      return Rehearsal { way, fault, last_open }
+    }
+
+    way.push(number)
+    if number < high { last_open = at }
     watch(line, number, deck)
   }
 
-  none
+  Rehearsal { way, fault: none, last_open }
 }
 
-fn number_for(step: Step, deck: Deck) -> Count {
+// The lowest and the highest number that a step may take.
+fn range_of(step: Step, deck: Deck, done: [Int]) -> (Count, Count) {
+  claim succeeds == has_range(step, deck.cards, done)
+  claim if succeeds { result.0 == value_of(ends_of(step).0, deck.cards, done) }
+  claim if succeeds { result.1 == value_of(ends_of(step).1, deck.cards, done) }
+  claim if fails fault { explains_range(fault, step, deck.cards, done) }
+
   match step {
-    :cut(sum) | :turn_over(sum) => count_from(sum, deck)
-    :show(wanted) => count_from(wanted.position, deck)
+    :cut(sum) | :turn_over(sum) | :show(Reveal { position: sum, .. }) => {
+      count = count_from(total_of(sum, deck, done))
+      (count, count)
+    }
+    :choose(from, to) => {
+      low = count_from(total_of(from, deck, done))
+      high = total_of(to, deck, done)
+      if low > high { fail Fault.nothing_to_choose(low, high) }
+      (low, count_from(high))
+    }
   }
 }
 
-fn count_from(sum: Sum, deck: Deck) -> Count {
-  claim succeeds == is_count(sum, deck.cards)
-  claim if succeeds { result == value_of(sum, deck.cards) }
-  claim if fails fault { explains_sum(fault, sum, deck.cards) }
+fn total_of(sum: Sum, deck: Deck, done: [Int]) -> i128 {
+  sum.total(deck.cards, done) catch NoCard { facing } { fail Fault.no_card(facing) }
+}
 
-  total = sum.total(deck.cards) catch NoCard { facing } { fail Fault.no_card(facing) }
+fn count_from(total: i128) -> Count {
   if total < 1 { fail Fault.below_one(total) }
   Int.of(total) else fail Fault.too_large(total)
 }
@@ -192,6 +259,7 @@ fn perform(edit deck: Deck, step: Step, number: Count) -> Fault? {
     :cut(_) => deck.cut(number)
     :turn_over(_) => deck.turn_over(number)
     :show(wanted) => return reveal_fault(deck, wanted, number)
+    :choose(_, _) => {}
   }
 
   none

@@ -6,7 +6,7 @@ const king = Placed { card: :suited(:king, :hearts), facing: :up }
 // Tries a step that mustn't change the deck, which is an ace on a king.
 fn fault_of(step: Step) -> Fault? {
   var deck = Deck([ace, king])
-  number = number_for(step, deck) catch fault { return fault }
+  (number, _) = range_of(step, deck, []) catch fault { return fault }
   fault = perform(edit deck, step, number)
   expect deck.cards == [ace, king]
   fault
@@ -43,33 +43,54 @@ test "a sum has to come to 1 or more, and fit in an Int" {
   expect fault_of(:cut(Sum { terms: [largest, one] })) == :too_large(9_223_372_036_854_775_808)
 }
 
+test "a choice moves nothing, may reach past the deck, and needs something to pick" {
+  one = Term { amount: :number(1) }
+  zero = Sum { terms: [one, Term { ..one, is_subtracted: true }] }
+  too_large = Sum { terms: [one, Term { amount: :number(Int.max_value()) }] }
+  expect fault_of(:choose(Sum.of(5), Sum.of(5))) is none
+  expect fault_of(:choose(Sum.of(2), Sum.of(1))) == :nothing_to_choose(2, 1)
+  expect fault_of(:choose(Sum.of(1), zero)) == :nothing_to_choose(1, 0)
+  expect fault_of(:choose(zero, Sum.of(1))) == :below_one(0)
+  expect fault_of(:choose(Sum.of(1), too_large)) == :too_large(9_223_372_036_854_775_808)
+}
+
 // Rehearses steps on an ace and a king, and returns each deck that was seen, and how it ended.
-fn rehearsal(steps: [Step]) -> (List<List<Placed>>, Stop?) {
+fn rehearsal(steps: [Step], begun: [Int] = []) -> (List<List<Placed>>, Rehearsal) {
   lines = steps.map(step => Line { number: 1, text: "", step })
   var seen = List<List<Placed>>()
-  stop = Trick { start: Deck([ace, king]), lines }.rehearse((_, _, deck) => seen.push(deck.cards))
-  (seen, stop)
+  outcome =
+    Trick { start: Deck([ace, king]), lines }.rehearse(begun, (_, _, deck) => seen.push(deck.cards))
+  (seen, outcome)
 }
 
 test "each step sees the deck that the last one left" {
-  (seen, stop) = rehearsal([
+  (seen, outcome) = rehearsal([
     :cut(Sum.of(1)),
     :show(Reveal { position: Sum.of(1), card: king.card }),
     :cut(Sum.of(1)),
   ])
   expect seen == [[king, ace], [king, ace], [ace, king]]
-  expect stop is none
+  expect outcome == Rehearsal { way: [1, 1, 1], fault: none, last_open: none }
 }
 
 test "a trick stops at its first fault" {
-  (seen, stop) = rehearsal([:cut(Sum.of(1)), :cut(Sum.of(3)), :cut(Sum.of(1)), :cut(Sum.of(4))])
+  (seen, outcome) = rehearsal([:cut(Sum.of(1)), :cut(Sum.of(3)), :cut(Sum.of(1)), :cut(Sum.of(4))])
   expect seen == [[king, ace]]
-  expect stop == Stop { at: 1, fault: :packet_too_large(3) }
+  expect outcome == Rehearsal { way: [1], fault: :packet_too_large(3), last_open: none }
 }
 
 test "a sum looks at the deck as it lies at its own line" {
   first_down = Sum { terms: [Term { amount: :first(:down) }] }
-  (seen, stop) = rehearsal([:turn_over(first_down), :cut(first_down)])
+  (seen, outcome) = rehearsal([:turn_over(first_down), :cut(first_down)])
   expect seen == [[Placed { ..ace, facing: :up }, king]]
-  expect stop == Stop { at: 1, fault: :no_card(:down) }
+  expect outcome == Rehearsal { way: [1], fault: :no_card(:down), last_open: none }
+}
+
+test "a way begins with the numbers that it's given, and goes on with the lowest" {
+  picked = Sum { terms: [Term { amount: :chosen(0) }] }
+  steps = [Step.choose(Sum.of(1), Sum.of(3)), :cut(picked), :choose(picked, Sum.of(2))]
+  expect rehearsal(steps).1 == Rehearsal { way: [1, 1, 1], fault: none, last_open: 2 }
+  expect rehearsal(steps, [2]).1 == Rehearsal { way: [2, 2, 2], fault: none, last_open: 0 }
+  expect rehearsal(steps, [3]).1
+    == Rehearsal { way: [3], fault: :packet_too_large(3), last_open: none }
 }
