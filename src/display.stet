@@ -51,8 +51,14 @@ pub fn after_line(line: Line, number: Int, deck: Deck) -> Text {
   "line {line.number}: {line.text}{ending}\n{spread(deck)}\n"
 }
 
+// What ends the output for a trick that works. Only one with a choice has a count of ways.
+pub fn verdict(trick: Trick, ways_tried: Int?) -> Text {
+  count = ways_tried else return success(trick)
+  "Tried {count.with_noun("way", "ways")} of choosing.\n{success(trick)}"
+}
+
 // The last line for a trick that works. One with no reveal mustn't look as if it had been checked.
-pub fn success(trick: Trick) -> Text {
+fn success(trick: Trick) -> Text {
   reveals = trick.lines.count(line => line.step is :show(_))
   if reveals == 0 {
     return "Every move is possible, but there's no reveal to check.\n"
@@ -78,6 +84,19 @@ pub fn explain(fault: Fault, deck_size: Size) -> Text {
       "expected {found.card.full_name()} to be face {expected.name} at position {position}, "
         + "but it's face {found.facing.name}"
   }
+}
+
+// What ends the error for a way that fails, such as ", when a = 2, b = 1".
+pub fn choices_made(trick: Trick, way: [Int]) -> Text {
+  var text = ""
+  for at, number in way {
+    line = trick.lines[at]
+    if line.step is :choose(_, _) and line.label is some(name) {
+      text.add("{if text.is_empty() { ", when " } else { ", " }}{name} = {number}")
+    }
+  }
+
+  text
 }
 
 // How a card looks: its code, in brackets if it's face down and after a ^ if it's face up.

@@ -23,6 +23,19 @@ test "success says how many reveals were checked" {
     == "The trick works: 2 reveals checked.\n"
 }
 
+test "the count of ways comes just above the last line" {
+  trick = script.parse("deck AS\nchoose a 1..1")
+  expect verdict(trick, 1) == "Tried 1 way of choosing.\n{success(trick)}"
+  expect verdict(trick, 1326) == "Tried 1,326 ways of choosing.\n{success(trick)}"
+}
+
+test "an error names the choices so far, spelled as they were chosen" {
+  trick = script.parse("deck AS\ncut 1\nchoose Here 1..9\ncut HERE-6\nchoose b 1..2000")
+  expect choices_made(trick, [1]) == ""
+  expect choices_made(trick, [1, 7, 1]) == ", when Here = 7"
+  expect choices_made(trick, [1, 7, 1, 1200]) == ", when Here = 7, b = 1200"
+}
+
 test "each fault is explained" {
   queen = Card.suited(:queen, :hearts)
   expect explain(:no_card(:up), 52) == "the deck has no face-up card"

@@ -5,7 +5,10 @@ import system
 import ./display
 import ./script
 import ./splitting { plain_text }
-import ./trick { Trick, first_way_from, is_next_fault }
+import ./trick { Trick, can_happen, first_way_from, is_next_fault }
+import ./ways
+
+const max_ways = 1_000_000
 
 // A reader such as `head` may stop early. As other commands do, this one then ends quietly.
 const closed_pipe_exit_code: u8 = 141
@@ -16,6 +19,8 @@ const closed_pipe_exit_code: u8 = 141
 //     cut 1              # move the top card to the bottom
 //     turnover 2         # flip the top two cards as one block
 //     reveal 1 QH        # the top card has to be the queen of hearts
+//     choose a 1..all-1  # the spectator picks a number, and every pick is checked
+//     cut a+1            # a number may be a sum
 //
 // Exits with 0 if the trick works, 1 if its script has a fault, and 2 if it couldn't be checked.
 data Options {
@@ -69,7 +74,23 @@ fn main() -> u8 {
 }
 
 fn check(trick: Trick) -> u8 {
-  spec way = first_way_from(trick, [])
+  // With no choice there's just one way, which is checked as it's shown.
+  if not trick.has_choice() { return show(trick, [], none) }
+
+  match ways.try_all(trick, max_ways) {
+    :all_work(count) => show(trick, [], count)
+    :first_failure(way) => show(trick, way, none)
+    :too_many => report(
+      2,
+      "the trick has more than {max_ways.with_commas()} ways of choosing, which is too many to check",
+    )
+  }
+}
+
+// Prints the first way that begins with these numbers, and how it ends.
+fn show(trick: Trick, begun: [Int], ways_tried: Int?) -> u8 {
+  proved require can_happen(trick, begun)
+  spec way = first_way_from(trick, begun)
 
   // The starting deck is written first. Then comes each step that works, once and in order, with
   // the deck that it really left. The verdict is last, and only if they all work.
@@ -78,11 +99,11 @@ fn check(trick: Trick) -> u8 {
     if done <= way.size {
       text == display.shown_after(trick, way, done)
     } else {
-      way.size == trick.lines.size and text == display.success(trick).bytes
+      way.size == trick.lines.size and text == display.verdict(trick, ways_tried).bytes
     }
   }
 
-  // A trick that works is shown to its end.
+  // A way that works is shown to its end.
   claim if succeeds and way.size == trick.lines.size {
     result == 0 and io.write_stdout.calls.size == trick.lines.size + 2 and report never called
   }
@@ -97,25 +118,27 @@ fn check(trick: Trick) -> u8 {
   }
 
   claim before reject(line_number, _) { trick.lines.get(steps_shown())?.number == line_number }
-  claim before reject(_, reason) { last display.explain returned words and reason == words }
+  claim before reject(_, reason) {
+    last display.explain returned words
+      and reason.bytes == words.bytes + display.choices_made(trick, way).bytes
+  }
 
   // Lost output never goes unnoticed.
   claim fails == (io.write_stdout failed _)
   claim never uses Stdout except [io.write_stdout]
 
   io.write_stdout(display.opening(trick.start))
-  outcome = trick.rehearse([], (line, number, deck) => {
+  outcome = trick.rehearse(begun, (line, number, deck) => {
     io.write_stdout(display.after_line(line, number, deck))
   })
 
   if outcome.fault is some(fault) {
-    return reject(
-      trick.lines[outcome.way.size].number,
-      display.explain(fault, trick.start.cards.size),
-    )
+    reason =
+      display.explain(fault, trick.start.cards.size) + display.choices_made(trick, outcome.way)
+    return reject(trick.lines[outcome.way.size].number, reason)
   }
 
-  io.write_stdout(display.success(trick))
+  io.write_stdout(display.verdict(trick, ways_tried))
   0
 }
 

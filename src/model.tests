@@ -128,6 +128,12 @@ fn number(digits: Str, is_alone: Bool) -> Int {
   Int(value)
 }
 
+fn is_name(word: Str) -> Bool {
+  word != ""
+    and word.upper_ascii().trim_chars(ascii_set("ABCDEFGHIJKLMNOPQRSTUVWXYZ")) == ""
+    and not "ALL TOP BOTTOM FIRSTDOWN FIRSTUP".words().has(word.upper_ascii())
+}
+
 fn one_card(word: Str) -> Meaning {
   if not word.contains("..") and dictionary.get(word.upper_ascii()) is some(card) { return card }
   malformed("expected a card, such as AS, 10H or JK, but found `{word}`")
@@ -178,7 +184,8 @@ fn Model.term(edit self, term: Str, word: Str, expected: Str) -> Int {
   }
 
   if term != "" and term.trim_chars(digit_set) == "" { return number(term, term == word) }
-  malformed("expected {expected}, but found `{word}`")
+  advice = if is_name(term) { ". No earlier line chooses `{term}`" } else { "" }
+  malformed("expected {expected}, but found `{word}`{advice}")
 }
 
 // What a sum in a word comes to, found a character at a time.
@@ -262,7 +269,7 @@ fn Model.step(edit self, words: [Text]) {
       @look(position, card.codes[0], card.is_up)
     }
     ["REVEAL", ..] => malformed("a reveal takes a position and a card, as in `reveal 3 QH`")
-    else => malformed("expected deck, cut, turnover or reveal, but found `{words[0]}`")
+    else => malformed("expected deck, choose, cut, turnover or reveal, but found `{words[0]}`")
   }
 }
 

@@ -44,32 +44,52 @@ pub spec fn count_of(word: [u8]) -> Count? {
   if 1 <= number <= Int.max_value() { number } else { none }
 }
 
-pub spec fn amount_of(word: Str, deck_size: Count) -> Amount? {
-  if word.lower_ascii() == "all" { return Amount.number(deck_size) }
+// What's known at a line: the deck's size, and for each name that's been chosen, in lower case, the
+// index of its step.
+pub spec data Known { deck_size: Count, names: SpecMap<Text, Size> }
+
+pub spec fn is_name(word: Str) -> Bool {
+  word.size > 0
+    and (every byte in word.bytes { 'a' <= byte <= 'z' or 'A' <= byte <= 'Z' })
+    and word.lower_ascii() is not "all" | "top" | "bottom" | "firstdown" | "firstup"
+}
+
+pub spec fn amount_of(word: Str, known: Known) -> Amount? {
+  if word.lower_ascii() == "all" { return Amount.number(known.deck_size) }
   if word.lower_ascii() == "firstdown" { return Amount.first(:down) }
   if word.lower_ascii() == "firstup" { return Amount.first(:up) }
-  Amount.number(try count_of(word))
+  if word.size > 0 and every byte in word.bytes { '0' <= byte <= '9' } {
+    return Amount.number(try count_of(word))
+  }
+
+  Amount.chosen(try known.names.get(word.lower_ascii()))
 }
 
 const plus_or_minus = ascii_set("+-")
 
 // A sum is one or more terms, with a + or a - between each and the next.
-pub spec fn sum_of(text: Str, deck_size: Count) -> Sum? {
+pub spec fn sum_of(text: Str, known: Known) -> Sum? {
   words = text.split_in(plus_or_minus)
-  if any word in words { amount_of(word, deck_size) is none } { return none }
+  if any word in words { amount_of(word, known) is none } { return none }
 
   signs = ['+'] + text.bytes.filter(byte => plus_or_minus.has(byte))
   terms = range_list(0, words.size).map(at => Term {
-    amount: amount_of(words[at], deck_size) else :number(1),
+    amount: amount_of(words[at], known) else :number(1),
     is_subtracted: signs.get(at) == '-',
   })
 
   Sum { terms }
 }
 
-pub spec fn position_of(word: Str, deck_size: Count) -> Sum? {
+pub spec fn position_of(word: Str, known: Known) -> Sum? {
   if word.lower_ascii() == "top" { return Sum.of(1) }
-  if word.lower_ascii() == "bottom" { Sum.of(deck_size) } else { sum_of(word, deck_size) }
+  if word.lower_ascii() == "bottom" { Sum.of(known.deck_size) } else { sum_of(word, known) }
+}
+
+// A range is two sums, with .. between them.
+pub spec fn choice_of(range: Str, known: Known) -> Step? {
+  (low, some(high)) = range.cut_text("..") else return none
+  Step.choose(try sum_of(low, known), try sum_of(high, known))
 }
 
 // What a heading calls its step's number, given the word after the keyword.
@@ -79,15 +99,20 @@ pub spec fn label_of(word: Str) -> Str? {
 }
 
 // The step that some words stand for, or none if they're malformed.
-pub spec fn step_of(keyword: Str, operands: [Str], deck_size: Count) -> Step? {
+pub spec fn step_of(keyword: Str, operands: [Str], known: Known) -> Step? {
   verb = keyword.lower_ascii()
-  if verb == "cut" and operands.size == 1 { return Step.cut(try sum_of(operands[0], deck_size)) }
+  if verb == "cut" and operands.size == 1 { return Step.cut(try sum_of(operands[0], known)) }
   if verb == "turnover" and operands.size == 1 {
-    return Step.turn_over(try sum_of(operands[0], deck_size))
+    return Step.turn_over(try sum_of(operands[0], known))
+  }
+
+  if verb == "choose" and operands.size == 2 {
+    if not is_name(operands[0]) or known.names.has(operands[0].lower_ascii()) { return none }
+    return choice_of(operands[1], known)
   }
 
   if verb != "reveal" or operands.size != 2 { return none }
-  position = try position_of(operands[0], deck_size)
+  position = try position_of(operands[0], known)
   Step.show(Reveal { position, card: try card_of(operands[1]), facing: mark_of(operands[1]) })
 }
 
@@ -108,19 +133,28 @@ pub spec fn step_numbers(texts: [Str], count: Int) -> [Int] {
   if is_step_line(words_of(texts[count - 1])) { earlier + [count] } else { earlier }
 }
 
+// The names that the first `count` lines choose.
+pub spec fn names_chosen(texts: [Str], count: Int) -> SpecMap<Text, Size> {
+  if count <= 0 or count > texts.size { return SpecMap<Text, Size>() }
+  earlier = names_chosen(texts, count - 1)
+  words = words_of(texts[count - 1])
+  if words.size < 2 or words[0].lower_ascii() != "choose" { return earlier }
+  earlier.with_entry(words[1].lower_ascii(), step_numbers(texts, count - 1).size)
+}
+
 // Whether the script has this step, in these words, at this line number.
 pub spec fn has_line(texts: [Str], line: Line, deck_size: Int) -> Bool {
   text = texts.get(line.number - 1) else return false
   words = words_of(text)
   line.text == words.join(" ")
-    and step_on(words, deck_size) == line.step
+    and step_on(words, deck_size, names_chosen(texts, line.number - 1)) == line.step
     and words.size > 1
     and line.label == label_of(words[1])
 }
 
-spec fn step_on(words: [Str], deck_size: Int) -> Step? {
+spec fn step_on(words: [Str], deck_size: Int, names: SpecMap<Text, Size>) -> Step? {
   if words.size == 0 or not 1 <= deck_size <= Int.max_value() { return none }
-  step_of(words[0], words[1..], deck_size)
+  step_of(words[0], words[1..], Known { deck_size, names })
 }
 
 // A line is blank, or lists cards before any step, or is a step that comes after some cards.
@@ -132,7 +166,7 @@ pub spec fn is_valid_line(texts: [Str], at: Int) -> Bool {
     return step_numbers(texts, at).size == 0 and lists_cards(words[1..])
   }
 
-  step_on(words, listed_cards(texts[..at]).size) is not none
+  step_on(words, listed_cards(texts[..at]).size, names_chosen(texts, at)) is not none
 }
 
 pub spec fn first_lines_are_valid(texts: [Str], count: Int) -> Bool {

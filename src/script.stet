@@ -11,8 +11,18 @@ pub type ScriptError = malformed(line_number: Int, reason: Text) | no_deck
 // What's wrong with a line.
 type Mistake { reason: Text }
 
+// What a step's words can refer to. `names` has each name that's been chosen, in lower case, with
+// the index of its step in `earlier`.
+type Scope { deck_size: Count, earlier: [Line], names: read Map<Text, Size> }
+
+spec fn Scope.known(self) -> notation.Known {
+  notation.Known { deck_size: @deck_size, names: SpecMap.of(@names) }
+}
+
 // A word that has sums in it, and what an error should say was expected there.
 type Operand { word: Str, expected: Str }
+
+fn Operand.mismatch(self) -> Text { "expected {@expected}, but found `{@word}`" }
 
 const signs = ascii_set("+-")
 
@@ -56,9 +66,10 @@ fn parse_lines(texts: [Str]) -> Trick {
       and not notation.is_valid_line(texts, number - 1)
   }
 
-  var cards = List<Placed>(), lines = List<Line>()
+  var cards = List<Placed>(), lines = List<Line>(), names = Map<Text, Size>()
   for index, text in texts {
     invariant cards == notation.listed_cards(texts[..index])
+    invariant SpecMap.of(names) == notation.names_chosen(texts, index)
 
     // The steps so far keep their meaning, since no card is added once there's a step.
     invariant every line in lines { notation.has_line(texts, line, cards.size) }
@@ -73,7 +84,8 @@ fn parse_lines(texts: [Str]) -> Trick {
       } else {
         deck_size = Count.of(cards.size)
           else refuse("expected the deck first, as in `deck AS 2H 3C`, but found `{first}`")
-        step = parse_step(first, words[1..], deck_size)
+        step = parse_step(first, words[1..], Scope { deck_size, earlier: lines, names })
+        if step is :choose(_, _) { names[words[1].lower_ascii()] = lines.size }
         lines.push(Line { number, text: words.join(" "), label: label_for(words[1]), step })
       }
     } catch Mistake { reason } {
@@ -129,70 +141,109 @@ fn parse_cards(word: Str) -> (List<Card>, Facing?) {
 }
 
 // No move changes the deck's size, so `all` and `bottom` can be turned into numbers here.
-fn parse_step(keyword: Str, operands: [Str], deck_size: Count) -> Step {
-  claim succeeds == (notation.step_of(keyword, operands, deck_size) is not none)
-  claim if succeeds { notation.step_of(keyword, operands, deck_size) == result }
+fn parse_step(keyword: Str, operands: [Str], scope: Scope) -> Step {
+  claim succeeds == (notation.step_of(keyword, operands, scope.known()) is not none)
+  claim if succeeds { notation.step_of(keyword, operands, scope.known()) == result }
 
   match keyword.lower_ascii() {
     "cut" => {
       [word] = operands else refuse("a cut takes one number, as in `cut 3`")
-      :cut(parse_sum(word, Operand { word, expected: "a number of cards" }, deck_size))
+      :cut(parse_sum(word, Operand { word, expected: "a number of cards" }, scope))
     }
     "turnover" => {
       [word] = operands else refuse("a turnover takes one number or `all`, as in `turnover 3`")
-      :turn_over(
-        parse_sum(word, Operand { word, expected: "a number of cards or `all`" }, deck_size)
-      )
+      :turn_over(parse_sum(word, Operand { word, expected: "a number of cards or `all`" }, scope))
     }
     "reveal" => {
       [position, word] =
         operands else refuse("a reveal takes a position and a card, as in `reveal 3 QH`")
       (card, facing) = parse_card(word)
-      :show(Reveal { position: parse_position(position, deck_size), card, facing })
+      :show(Reveal { position: parse_position(position, scope), card, facing })
     }
-    else => refuse("expected deck, cut, turnover or reveal, but found `{keyword}`")
+    "choose" => {
+      [name, range] =
+        operands else refuse("a choice takes a name and a range, as in `choose a 1..all`")
+      check_new_name(name, scope)
+      parse_range(range, scope)
+    }
+    else => refuse("expected deck, choose, cut, turnover or reveal, but found `{keyword}`")
   }
 }
 
-// A heading gives what its step's sum came to, unless the line already says so plainly.
+fn is_name(word: Str) -> Bool {
+  claim result == notation.is_name(word)
+
+  not word.is_empty()
+    and word.bytes.all(byte => byte.is_letter())
+    and word.lower_ascii() is not "all" | "top" | "bottom" | "firstdown" | "firstup"
+}
+
+fn check_new_name(word: Str, scope: Scope) {
+  if not is_name(word) {
+    refuse(
+      "expected a name, made of letters and other than all, top, bottom, firstdown or firstup, "
+        + "but found `{word}`"
+    )
+  }
+
+  at = scope.names.get(word.lower_ascii()) else return
+  line = scope.earlier[at]
+  name = line.label else panic("a choice is labeled with its name")
+  refuse("`{name}` was already chosen, on line {line.number}")
+}
+
+fn parse_range(word: Str, scope: Scope) -> Step {
+  claim succeeds == (notation.choice_of(word, scope.known()) is not none)
+  claim if succeeds { notation.choice_of(word, scope.known()) == result }
+
+  operand = Operand { word, expected: "a range, such as 1..all" }
+  (low, some(high)) = word.cut_text("..") else refuse(operand.mismatch())
+  :choose(parse_sum(low, operand, scope), parse_sum(high, operand, scope))
+}
+
+// A heading gives its step's number, unless the line already says so plainly.
 fn label_for(word: Str) -> Text? {
   claim result == notation.label_of(word)
 
   if is_number(word) or word.lower_ascii() is "all" | "top" | "bottom" { none } else { "{word}" }
 }
 
-fn parse_position(word: Str, deck_size: Count) -> Sum {
+fn parse_position(word: Str, scope: Scope) -> Sum {
   match word.lower_ascii() {
     "top" => Sum.of(1)
-    "bottom" => Sum.of(deck_size)
-    else => parse_sum(word, Operand { word, expected: "a position, `top` or `bottom`" }, deck_size)
+    "bottom" => Sum.of(scope.deck_size)
+    else => parse_sum(word, Operand { word, expected: "a position, `top` or `bottom`" }, scope)
   }
 }
 
-fn parse_sum(text: Str, operand: Operand, deck_size: Count) -> Sum {
-  claim succeeds == (notation.sum_of(text, deck_size) is not none)
-  claim if succeeds { notation.sum_of(text, deck_size) == result }
+fn parse_sum(text: Str, operand: Operand, scope: Scope) -> Sum {
+  claim succeeds == (notation.sum_of(text, scope.known()) is not none)
+  claim if succeeds { notation.sum_of(text, scope.known()) == result }
 
   joins = text.bytes.filter(byte => signs.has(byte))
   var terms = List<Term>()
   for at, word in text.split_in(signs) {
-    amount = parse_amount(word, operand, deck_size)
+    amount = parse_amount(word, operand, scope)
     terms.push(Term { amount, is_subtracted: at > 0 and joins[at - 1] == '-' })
   }
 
   Sum { terms }
 }
 
-fn parse_amount(word: Str, operand: Operand, deck_size: Count) -> Amount {
-  claim succeeds == (notation.amount_of(word, deck_size) is not none)
-  claim if succeeds { notation.amount_of(word, deck_size) == result }
+fn parse_amount(word: Str, operand: Operand, scope: Scope) -> Amount {
+  claim succeeds == (notation.amount_of(word, scope.known()) is not none)
+  claim if succeeds { notation.amount_of(word, scope.known()) == result }
 
   if is_number(word) { return :number(parse_count(word, operand)) }
   match word.lower_ascii() {
-    "all" => :number(deck_size)
+    "all" => :number(scope.deck_size)
     "firstdown" => :first(:down)
     "firstup" => :first(:up)
-    else => refuse("expected {operand.expected}, but found `{operand.word}`")
+    else => {
+      if scope.names.get(word.lower_ascii()) is some(at) { return :chosen(at) }
+      advice = if is_name(word) { ". No earlier line chooses `{word}`" } else { "" }
+      refuse(operand.mismatch() + advice)
+    }
   }
 }
 

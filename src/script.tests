@@ -83,7 +83,8 @@ test "the deck comes first" {
 }
 
 test "a line with the wrong words says how to write it" {
-  expect reason_for("shuffle 2") == "expected deck, cut, turnover or reveal, but found `shuffle`"
+  expect reason_for("shuffle 2")
+    == "expected deck, choose, cut, turnover or reveal, but found `shuffle`"
   expect reason_for("deck") == "a deck needs cards, as in `deck AS 2H 3C`"
   expect reason_for(each("cut", "cut 1 2")) == "a cut takes one number, as in `cut 3`"
   expect reason_for(each("turnover", "turnover 1 2"))
@@ -92,8 +93,51 @@ test "a line with the wrong words says how to write it" {
     == "a reveal takes a position and a card, as in `reveal 3 QH`"
 }
 
+test "a choice is a step, and its name stands for it in either case" {
+  trick = parse("deck AS 2S\ncut 1\nCHOOSE Cut 1..all\nchoose as cUT..2\nreveal AS AS")
+  expect trick.lines[1..].map(line => line.step) == [
+    :choose(Sum.of(1), Sum.of(2)),
+    :choose(Sum { terms: [Term { amount: :chosen(1) }] }, Sum.of(2)),
+    :show(Reveal { position: Sum { terms: [Term { amount: :chosen(2) }] }, card: ace }),
+  ]
+
+  expect trick.lines.map(line => line.label else "") == ["", "Cut", "as", "AS"]
+}
+
+test "a name is letters, and isn't a word that sums or reveals use" {
+  word = each("all", "Top", "bottom", "FIRSTDOWN", "firstup", "a1", "1", "a_b", "a+b")
+  expect reason_for("choose {word} 1..2")
+    == "expected a name, made of letters and other than all, top, bottom, firstdown or firstup, "
+      + "but found `{word}`"
+}
+
+test "a name is chosen once, and used only after its line" {
+  expect parse("deck AS\nchoose Here 1..2\nchoose HERE 1..2") fails :malformed(
+    3,
+    "`Here` was already chosen, on line 2",
+  )
+  expect reason_for("cut two")
+    == "expected a number of cards, but found `two`. No earlier line chooses `two`"
+  expect reason_for("turnover two")
+    == "expected a number of cards or `all`, but found `two`. No earlier line chooses `two`"
+  expect reason_for("reveal two AS")
+    == "expected a position, `top` or `bottom`, but found `two`. No earlier line chooses `two`"
+  expect reason_for("choose a 1..a+1")
+    == "expected a range, such as 1..all, but found `1..a+1`. No earlier line chooses `a`"
+}
+
+test "a bad range is refused" {
+  word = each("1", "1..", "..2", "1...2", "1..2..3", "top..2", "1..bottom", "-1..2")
+  expect reason_for("choose a {word}") == "expected a range, such as 1..all, but found `{word}`"
+  expect reason_for(each("choose", "choose a", "choose 1..2", "choose a 1 .. 2"))
+    == "a choice takes a name and a range, as in `choose a 1..all`"
+  expect reason_for("choose a 0..2") == "cards are counted from 1, so 0 is too small"
+  expect reason_for("choose a 1..9223372036854775808")
+    == "9223372036854775808 is too large to work with"
+}
+
 test "a bad number is refused" {
-  word = each("-1", "+1", "1.5", "two", "1+", "2--1", "2*1", "top+1", "bottom-1", "1..2")
+  word = each("-1", "+1", "1.5", "1+", "2--1", "2*1", "top+1", "bottom-1", "1..2")
   expect reason_for("cut {word}") == "expected a number of cards, but found `{word}`"
   expect reason_for("turnover {word}") == "expected a number of cards or `all`, but found `{word}`"
   expect reason_for("reveal {word} AS")

@@ -17,6 +17,8 @@ pub data Line { number: Int, text: Text, label: Text? = none, step: Step }
 
 pub data Trick { start: Deck, lines: List<Line> }
 
+pub fn Trick.has_choice(self) -> Bool { @lines.any(line => line.step is :choose(_, _)) }
+
 // How one way went. If there's a fault, it's in the step after the last that has a number.
 // `last_open` is the index of the last step that could have taken a higher number.
 pub data Rehearsal { way: List<Int>, fault: Fault?, last_open: Size? }
