@@ -16,13 +16,14 @@ type Dealt = one(Pick, is_up: Bool?) | run(RankAt, RankAt, SuitAt, is_up: Bool?)
 type DeckLine = List<Dealt> where it.size > 0
 type Place = top | bottom | numbered(u16) | summed(u16, Terms)
 
-table Word   | text: Str {
-  one        | "1"
-  all        | "all"
-  first_down | "firstdown"
-  first_up   | "firstup"
-  largest    | "9223372036854775807"
-}
+type NameAt = Int where 0 <= it < 3
+type Word = one | all | first_down | first_up | largest | name(NameAt)
+
+// Where a range ends. None has more than four numbers, so that the model can keep every way.
+type High = low_plus(Extra) | fixed(Extra) | below_low
+type Extra = Int where 1 <= it <= 3
+
+const names: List<Text> = ["a", "Cut", "AS"]
 
 // Each has a flag that says whether it's subtracted.
 type Terms = List<(Bool, Word)> where it.size <= 3
@@ -33,6 +34,7 @@ type Action =
   | turnover(u16)
   | turnover_all
   | move_by_sum(Word, Terms, is_turnover: Bool)
+  | choose(Word, Terms, High)
   | peek(Place, is_marked: Bool)
   | guess(Place, Pick, is_up: Bool?)
   | nothing
@@ -79,10 +81,11 @@ fn Style.typed(self, line: Str) -> Text {
 }
 
 // A script that's being written. The model follows along, to say where the cards are.
-type Draft { lines: List<Text> = [], model: Model = Model() }
+type Draft { lines: List<Text> = [], model: Model = Model(), choices: Int = 0 }
 
 fn Draft.add(edit self, line: Str, style: Style) {
   @lines.push(style.typed(line))
+  if line.starts_with("choose") { @choices += 1 }
   @model.read_line(@lines.size, line.words().map(word => "{word}"))
 }
 
@@ -105,10 +108,21 @@ fn Draft.word(self, dealt: Dealt) -> Text {
   }
 }
 
-fn sum_text(first: Str, terms: Terms) -> Text {
+fn Draft.term(self, word: Word) -> Text {
+  match word {
+    :name(at) if @choices > 0 => names[at % @choices]
+    :name(_) | :one => "1"
+    :all => "all"
+    :first_down => "firstdown"
+    :first_up => "firstup"
+    :largest => "{Int.max_value()}"
+  }
+}
+
+fn Draft.sum(self, first: Str, terms: Terms) -> Text {
   first
     + terms
-      .map(((is_subtracted, word)) => (if is_subtracted { "-" } else { "+" }) + word.text)
+      .map(((is_subtracted, word)) => (if is_subtracted { "-" } else { "+" }) + @term(word))
       .join("")
 }
 
@@ -122,7 +136,7 @@ fn Draft.place(self, place: Place, limit: Int) -> (Text, Int) {
       // The terms cancel out, so that the position is known.
       position = Int(drawn) % limit + 1
       opposites = terms.map(((is_subtracted, word)) => (not is_subtracted, word))
-      (sum_text(sum_text("{position}", terms), opposites), position)
+      (@sum(@sum("{position}", terms), opposites), position)
     }
   }
 }
@@ -134,7 +148,16 @@ fn Draft.line(self, action: Action) -> Text {
     :turnover(drawn) => "turnover {@number(drawn)}"
     :turnover_all => "turnover all"
     :move_by_sum(first, terms, is_turnover) =>
-      "{if is_turnover { "turnover" } else { "cut" }} {sum_text(first.text, terms)}"
+      "{if is_turnover { "turnover" } else { "cut" }} {@sum(@term(first), terms)}"
+    :choose(first, terms, high) => {
+      name = names.get(@choices) else return ""
+      low = @sum(@term(first), terms)
+      match high {
+        :low_plus(extra) => "choose {name} {low}..{low}+{extra}"
+        :fixed(number) => "choose {name} {low}..{number + 1}"
+        :below_low => "choose {name} {low}..{low}-1"
+      }
+    }
     :peek(place, is_marked) => {
       (word, position) = @place(place, hand.size)
       held = hand[position - 1]
@@ -199,6 +222,17 @@ const malformed_lines: List<Text> = [
   "cut 1 1",
   "cut 9223372036854775808",
   "cut 1 reveal 1 AS",
+  "cut b",
+  "choose",
+  "choose b",
+  "choose b 1",
+  "choose b 0..1",
+  "choose b 1..b",
+  "choose b 1...2",
+  "choose b 1..bottom",
+  "choose b 1..2 3",
+  "choose b2 1..2",
+  "choose all 1..2",
   "turnover",
   "turnover 00",
   "turnover +1",
@@ -248,6 +282,38 @@ test "any one slip of the keyboard gets the model's answer" with scenarios {
   scenarios.run(main.main, autostart: false, () => {
     for at in 0..whole.size {
       for count in 0..=1 { expect_agreement(damaged(at, count, key)) }
+    }
+  })
+}
+
+// A trick that works in each of its six ways.
+const whole_with_choices = "deck QH AS..3S\nchoose a 1..all-1\nturnover a\nchoose B a+1..4\nturnover b\nreveal firstdown QH\n"
+
+test "any one slip in a trick with choices gets the model's answer" with scenarios {
+  source = whole_with_choices
+  expect outcome_of(source).stdout.contains("Tried 6 ways")
+  key = each("", " ", "\n", "#", "0", "1", "2", "a", "b", ".", "+", "-", "^")
+  scenarios.run(main.main, autostart: false, () => {
+    for at in 0..source.size {
+      for count in 0..=1 {
+        expect_agreement("{source[..at]}{key}{source[at + count..]}")
+      }
+    }
+  })
+}
+
+// Random tricks mostly fail in their first way. These all get further, and their ranges depend on
+// the earlier choices and on how the deck lies.
+test "tricks with three choices get the model's answer" with scenarios {
+  second = each("1..2", "a..all", "a+1..all", "firstup..a", "all-a..all", "1..firstup")
+  scenarios.run(main.main, autostart: false, () => {
+    for third in ["1..1", "b..all", "a..b", "1..a+b", "firstdown..all"] {
+      for last in ["", "cut c", "cut a+b-c", "reveal c AS", "reveal firstup AS", "reveal b [AS]"] {
+        expect_agreement(
+          "deck AS AS AS 2S\nchoose a 1..all-1\nturnover a\nchoose b {second}\ncut b\n"
+            + "choose c {third}\n{last}"
+        )
+      }
     }
   })
 }

@@ -145,7 +145,9 @@ fn card_or_run(word: Str) -> Meaning {
     else malformed("expected a run within one suit, such as AH..KH, but found `{word}`")
 }
 
-// What has come of the script so far.
+data Choice { name: Text, number: Int, line_number: Int }
+
+// What has come of the script so far, in one way of choosing.
 pub type Model {
   pub readonly hand: List<Held> = [],
   start: List<Held> = [],
@@ -155,6 +157,8 @@ pub type Model {
   shown: Text = "",
   error: Text? = none,
   reveals: Int = 0,
+  choices: List<Choice> = [],
+  higher_picks: Int = 0,  // how many numbers the line that was just read left for other ways
 }
 
 pub fn Model.new() -> Model { Model {} }
@@ -163,7 +167,14 @@ fn Model.only_holds(self) -> Text { "since the deck holds only {counted(@hand.si
 
 // The first fault is the one that counts. The rest of the script is only read for malformed lines.
 fn Model.fault(edit self, reason: Str) {
-  if @error is none { @error = "line {@line_number}: {reason}" }
+  if @error is not none { return }
+
+  picks = @choices.map(choice => "{choice.name} = {choice.number}").join(", ")
+  @error = "line {@line_number}: {reason}" + if picks == "" { "" } else { ", when {picks}" }
+}
+
+fn Model.choice_named(self, name: Str) -> Choice? {
+  @choices.first_where(choice => choice.name.equals_no_case_ascii(name))
 }
 
 fn Model.first(edit self, is_up: Bool) -> Int {
@@ -184,6 +195,7 @@ fn Model.term(edit self, term: Str, word: Str, expected: Str) -> Int {
   }
 
   if term != "" and term.trim_chars(digit_set) == "" { return number(term, term == word) }
+  if @choice_named(term) is some(choice) { return choice.number }
   advice = if is_name(term) { ". No earlier line chooses `{term}`" } else { "" }
   malformed("expected {expected}, but found `{word}`{advice}")
 }
@@ -252,8 +264,44 @@ fn Model.look(edit self, position: Int, code: Str, is_up: Bool?) {
   )
 }
 
-fn Model.step(edit self, words: [Text]) {
+// The spectator passes over the lowest `skipped` numbers.
+fn Model.choose(edit self, name: Str, range: Str, skipped: Int) {
+  if not is_name(name) {
+    malformed(
+      "expected a name, made of letters and other than all, top, bottom, firstdown or firstup, "
+        + "but found `{name}`"
+    )
+  }
+
+  if @choice_named(name) is some(choice) {
+    malformed("`{choice.name}` was already chosen, on line {choice.line_number}")
+  }
+
+  expected = "a range, such as 1..all"
+  dots = range.find_bytes("..") else malformed("expected {expected}, but found `{range}`")
+  from = @total(range[..dots], range, expected)
+  low = @usable(from)
+  to = @total(range[dots + 2..], range, expected)
+  if to < 1 {
+    @fault("there's nothing to choose, since the range's end comes to {to}")
+  }
+
+  if to < low {
+    @fault("there's nothing to choose, since {low} is above {to}")
+  }
+
+  high = @usable(to)
+
+  number = low + skipped
+  if @error is none { @higher_picks = high - number }
+  @choices.push(Choice { name, number, line_number: @line_number })
+  @ending = " ({name} = {number})"
+}
+
+fn Model.step(edit self, words: [Text], skipped: Int) {
   match words.map(word => word.upper_ascii()) {
+    ["CHOOSE", _, _] => @choose(words[1], words[2], skipped)
+    ["CHOOSE", ..] => malformed("a choice takes a name and a range, as in `choose a 1..all`")
     ["CUT", _] => @lift(words[1], false)
     ["CUT", ..] => malformed("a cut takes one number, as in `cut 3`")
     ["TURNOVER", _] => @lift(words[1], true)
@@ -287,7 +335,8 @@ fn Model.add_cards(edit self, words: [Text]) {
   @start = @hand
 }
 
-pub fn Model.read_line(edit self, line_number: Int, words: [Text]) {
+pub fn Model.read_line(edit self, line_number: Int, words: [Text], skipped: Int = 0) {
+  @higher_picks = 0
   if words.is_empty() { return }
   if words[0].upper_ascii() == "DECK" { return @add_cards(words[1..]) }
   if @hand.is_empty() {
@@ -297,7 +346,7 @@ pub fn Model.read_line(edit self, line_number: Int, words: [Text]) {
   @has_begun = true
   @line_number = line_number
   @ending = ""
-  @step(words)
+  @step(words, skipped)
   if @error is none {
     @shown += "line {line_number}: {words.join(" ")}{@ending}\n{picture(@hand)}"
   }
@@ -321,14 +370,28 @@ fn advice_on(words: [Text]) -> Text {
   ""
 }
 
+// Each way that goes on from this one, with the lowest pick first.
+fn Model.ways_through(self, line_number: Int, words: [Text]) -> List<Model> {
+  var models = List<Model>()
+  loop {
+    var next = copy self
+    next.read_line(line_number, words, skipped: models.size)
+    is_last = next.higher_picks == 0
+    models.push(next)
+    if is_last { return models }
+  }
+}
+
+// It keeps all the ways side by side, so it's only for scripts that have few, and has no limit.
 pub fn outcome_of(source: [u8]) -> CommandResult {
-  var model = Model()
+  var models: List<Model> = [Model()]
   for at, words in words_by_line(source) {
-    model.read_line(at + 1, words) catch e {
+    models = models.flat_map(model => model.ways_through(at + 1, words)) catch e {
       return rejection("line {at + 1}: {e.reason}{advice_on(words)}")
     }
   }
 
+  model = models.first_where(way => way.error is not none) else models[0]
   if model.start.is_empty() {
     return rejection("the script has no deck. Begin it with a line such as `deck AS 2H 3C`")
   }
@@ -343,5 +406,11 @@ pub fn outcome_of(source: [u8]) -> CommandResult {
     "The trick works: {counted(model.reveals, "reveal")} checked.\n"
   }
 
-  CommandResult { stdout: stdout + verdict }
+  tried = if model.choices.is_empty() {
+    ""
+  } else {
+    "Tried {counted(models.size, "way")} of choosing.\n"
+  }
+
+  CommandResult { stdout: stdout + tried + verdict }
 }
