@@ -37,7 +37,8 @@ pub fn Deck.turn_over(edit self, count: Int) {
   // The rest of the deck is left alone.
   claim @cards[count..] == (old @cards)[count..]
 
-  @cards = @cards[..count].reversed().map(flipped) + @cards[count..]
+  @cards[..count].reverse()
+  for edit placed in @cards[..count] { placed = flipped(placed) }
 }
 
 fn flipped(placed: Placed) -> Placed {

@@ -69,6 +69,10 @@ const plus_or_minus = ascii_set("+-")
 
 // A sum is one or more terms, with a + or a - between each and the next.
 pub spec fn sum_of(text: Str, known: Known) -> Sum? {
+  if not any byte in text.bytes { plus_or_minus.has(byte) } {
+    return Sum { terms: [Term { amount: try amount_of(text, known) }] }
+  }
+
   words = text.split_in(plus_or_minus)
   if any word in words { amount_of(word, known) is none } { return none }
 

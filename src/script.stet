@@ -78,7 +78,7 @@ fn parse_lines(texts: [Str]) -> Trick {
     words = words_of(text)
     first = words.first() else continue
     {
-      if first.lower_ascii() == "deck" {
+      if first.equals_no_case_ascii("deck") {
         if not lines.is_empty() { refuse("the whole deck has to come before the first step") }
         cards.append(parse_deck(words[1..]))
       } else {
@@ -205,7 +205,9 @@ fn parse_range(word: Str, scope: Scope) -> Step {
 fn label_for(word: Str) -> Text? {
   claim result == notation.label_of(word)
 
-  if is_number(word) or word.lower_ascii() is "all" | "top" | "bottom" { none } else { "{word}" }
+  is_plain =
+    is_number(word) or ["all", "top", "bottom"].any(plain => word.equals_no_case_ascii(plain))
+  if is_plain { none } else { "{word}" }
 }
 
 fn parse_position(word: Str, scope: Scope) -> Sum {
@@ -219,6 +221,11 @@ fn parse_position(word: Str, scope: Scope) -> Sum {
 fn parse_sum(text: Str, operand: Operand, scope: Scope) -> Sum {
   claim succeeds == (notation.sum_of(text, scope.known()) is not none)
   claim if succeeds { notation.sum_of(text, scope.known()) == result }
+
+  // Most sums are one term, and a long script is read faster if those aren't split.
+  if text.bytes.find_in(signs) is none {
+    return Sum { terms: [Term { amount: parse_amount(text, operand, scope) }] }
+  }
 
   joins = text.bytes.filter(byte => signs.has(byte))
   var terms = List<Term>()
