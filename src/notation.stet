@@ -143,7 +143,10 @@ pub spec fn names_chosen(texts: [Str], count: Int) -> SpecMap<Text, Size> {
   earlier = names_chosen(texts, count - 1)
   words = words_of(texts[count - 1])
   if words.size < 2 or words[0].lower_ascii() != "choose" { return earlier }
-  earlier.with_entry(words[1].lower_ascii(), step_numbers(texts, count - 1).size)
+
+  // A proof's lists may be longer than any that fits in memory.
+  at = step_numbers(texts, count - 1).size
+  if at <= 1 << 56 { earlier.with_entry(words[1].lower_ascii(), at) } else { earlier }
 }
 
 // Whether the script has this step, in these words, at this line number.

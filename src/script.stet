@@ -69,7 +69,12 @@ fn parse_lines(texts: [Str]) -> Trick {
   var cards = List<Placed>(), lines = List<Line>(), names = Map<Text, Size>()
   for index, text in texts {
     invariant cards == notation.listed_cards(texts[..index])
-    invariant SpecMap.of(names) == notation.names_chosen(texts, index)
+    invariant if cards.is_empty() {
+      every earlier in texts[..index] { words_of(earlier).is_empty() }
+    }
+
+    invariant lines.map(line => line.number) == notation.step_numbers(texts, index)
+    invariant identical(SpecMap.of(names), notation.names_chosen(texts, index))
 
     // The steps so far keep their meaning, since no card is added once there's a step.
     invariant every line in lines { notation.has_line(texts, line, cards.size) }
@@ -85,7 +90,11 @@ fn parse_lines(texts: [Str]) -> Trick {
         deck_size = Count.of(cards.size)
           else refuse("expected the deck first, as in `deck AS 2H 3C`, but found `{first}`")
         step = parse_step(first, words[1..], Scope { deck_size, earlier: lines, names })
-        if step is :choose(_, _) { names[words[1].lower_ascii()] = lines.size }
+        prove (step is :choose(_, _)) == (words[0].lower_ascii() == "choose")
+        prove words.size >= 2
+        prove lines.size == notation.step_numbers(texts, index).size
+        if step is :choose(_, _) { add_name(edit names, words[1], lines.size) }
+        prove identical(SpecMap.of(names), notation.names_chosen(texts, index + 1))
         lines.push(Line { number, text: words.join(" "), label: label_for(words[1]), step })
       }
     } catch Mistake { reason } {
@@ -95,6 +104,12 @@ fn parse_lines(texts: [Str]) -> Trick {
 
   if cards.is_empty() { fail ScriptError.no_deck }
   Trick { start: Deck(cards), lines }
+}
+
+fn add_name(edit names: Map<Text, Size>, name: Str, at: Size) {
+  claim identical(SpecMap.of(names), SpecMap.of(old names).with_entry(name.lower_ascii(), at))
+
+  names[name.lower_ascii()] = at
 }
 
 fn refuse(reason: Str) -> never { fail Mistake { reason } }

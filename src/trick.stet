@@ -170,9 +170,29 @@ pub spec fn can_happen(trick: Trick, done: [Int]) -> Bool {
     and lowest_next(trick, earlier) <= number <= highest_next(trick, earlier)
 }
 
+proof fn start_can_happen(trick: Trick, done: [Int], count: Int) {
+  require can_happen(trick, done), 0 <= count <= done.size
+  decreases done.size
+  claim can_happen(trick, done[..count])
+
+  if count < done.size { start_can_happen(trick, done[..done.size - 1], count) }
+}
+
+// The index of the last step that could have taken a higher number.
+pub spec fn last_open_in(trick: Trick, done: [Int]) -> Int? {
+  claim if result is some(at) { 0 <= at < done.size }
+
+  number = done.last() else return none
+  earlier = done[..done.size - 1]
+  if number < highest_next(trick, earlier) { earlier.size } else { last_open_in(trick, earlier) }
+}
+
 // The way that goes on from `done` with the lowest numbers, to the trick's end or its first fault.
 pub spec fn first_way_from(trick: Trick, done: [Int]) -> [Int] {
   decreases trick.lines.size - done.size
+  claim done.size <= result.size and result[..done.size] == done
+  claim not next_works(trick, result)
+  claim if can_happen(trick, done) { can_happen(trick, result) }
 
   if not next_works(trick, done) { return done }
   first_way_from(trick, done + [lowest_next(trick, done)])
@@ -193,6 +213,7 @@ pub spec fn is_next_fault(trick: Trick, done: [Int], fault: Fault) -> Bool {
 pub fn Trick.rehearse<E>(self, begun: [Int], watch: fn(Line, Int, Deck) fails E) -> Rehearsal {
   proved require can_happen(self, begun)
   claim if succeeds { result.way == first_way_from(self, begun) }
+  claim if succeeds { result.last_open == last_open_in(self, result.way) }
 
   // A way passes exactly when every move is possible and every reveal is right.
   claim if succeeds { (result.fault is none) == (result.way.size == @lines.size) }
@@ -203,6 +224,16 @@ pub fn Trick.rehearse<E>(self, begun: [Int], watch: fn(Line, Int, Deck) fails E)
   var deck = copy @start, way = List<Int>(), last_open: Size? = none
   way.reserve(@lines.size)
   for at, line in @lines {
+    invariant way.size == at and can_happen(self, way) and deck.cards == cards_after(self, way)
+    invariant last_open == last_open_in(self, way)
+    invariant if at <= begun.size { way == begun[..at] }
+    invariant if at >= begun.size { first_way_from(self, way) == first_way_from(self, begun) }
+    invariant at <= first_way_from(self, begun).size and way == first_way_from(self, begun)[..at]
+
+    prove if at < begun.size { can_happen(self, begun[..at + 1]) } by {
+      start_can_happen(self, begun, at + 1)
+    }
+
     (low, high) = range_of(line.step, deck, way) catch fault {
       return Rehearsal { way, fault, last_open }
     }

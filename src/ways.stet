@@ -1,5 +1,9 @@
 // Tries every way that the spectator could choose. trick.stet says how a way is written.
-import ./trick { Trick, can_happen, first_way_from, highest_next, lowest_next, next_works }
+import ./trick {
+  Trick, can_happen, first_way_from, highest_next, last_open_in, lowest_next, next_works,
+}
+
+part proofs/ways
 
 pub type Finding = all_work(count: Int) | first_failure(way: List<Int>) | too_many
 
@@ -8,11 +12,19 @@ pub type Finding = all_work(count: Int) | first_failure(way: List<Int>) | too_ma
 pub spec fn all_ways(trick: Trick) -> [[Int]] { ways_from(trick, []) }
 
 spec fn ways_from(trick: Trick, done: [Int]) -> [[Int]] {
-  decreases trick.lines.size - done.size
+  decreases (trick.lines.size - done.size, 1, 0)
+  claim result.size >= 1
 
-  if not next_works(trick, done) { return [done] }
-  numbers = range_list(lowest_next(trick, done), highest_next(trick, done) + 1)
-  numbers.flat_map(number => ways_from(trick, done + [number]))
+  if next_works(trick, done) { ways_upward(trick, done, lowest_next(trick, done)) } else { [done] }
+}
+
+// The ways that go on from `done` with `number`, and then those with each higher one.
+spec fn ways_upward(trick: Trick, done: [Int], number: Int) -> [[Int]] {
+  decreases (trick.lines.size - done.size, 0, highest_next(trick, done) + 1 - number)
+  claim if next_works(trick, done) and number <= highest_next(trick, done) { result.size >= 1 }
+
+  if not next_works(trick, done) or number > highest_next(trick, done) { return [] }
+  ways_from(trick, done + [number]) + ways_upward(trick, done, number + 1)
 }
 
 // Whether there are at least `count` ways, and the first `count` all get to the trick's end.
@@ -21,11 +33,37 @@ pub spec fn first_ways_work(trick: Trick, count: Int) -> Bool {
     and every at in 0..count { all_ways(trick)[at].size == trick.lines.size }
 }
 
+// Whether `way` is the first that fails, and is among the first `limit`.
+pub spec fn is_first_failure(trick: Trick, way: [Int], limit: Int) -> Bool {
+  at = all_ways(trick).find_where(each_way => each_way.size != trick.lines.size) else return false
+  at < limit and all_ways(trick)[at] == way
+}
+
 // Tries the ways in order until one fails, but no more than `limit` of them.
 pub fn try_all(trick: Trick, limit: Size) -> Finding {
+  // A trick passes only once all its ways have worked, and the count is theirs.
+  claim if result is :all_work(count) {
+    count == all_ways(trick).size and count <= limit and first_ways_work(trick, count)
+  }
+
+  // A failure is the first, and is found if it's within the limit.
+  claim if result is :first_failure(way) { is_first_failure(trick, way, limit) }
+
+  // It gives up only if `limit` ways work and more remain.
+  claim if result is :too_many {
+    first_ways_work(trick, limit) and all_ways(trick).size > limit
+  }
+
   var begun = List<Int>()
   for tried in 0..limit {
+    invariant can_happen(trick, begun) and first_ways_work(trick, tried)
+    invariant all_ways(trick)[tried..] == ways_from(trick, begun) + ways_after(trick, begun)
+
+    proof first_way_comes_first(trick, begun)
     rehearsal = trick.rehearse(begun, (_, _, _) => {})
+    prove all_ways(trick)[tried] == rehearsal.way
+    prove all_ways(trick)[tried + 1..] == ways_after(trick, rehearsal.way)
+    proof raising_gives_the_next(trick, rehearsal.way)
     if rehearsal.fault is not none { return :first_failure(rehearsal.way) }
 
     // The last choice that can go higher does. Those after it start again, since their ranges may

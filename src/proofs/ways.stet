@@ -1,0 +1,48 @@
+// Why try_all visits just the ways in all_ways, and in their order.
+part of ways
+
+// The ways that come after all those that begin with `done`.
+spec fn ways_after(trick: Trick, done: [Int]) -> [[Int]] {
+  number = done.last() else return []
+  earlier = done[..done.size - 1]
+  ways_upward(trick, earlier, number + 1) + ways_after(trick, earlier)
+}
+
+proof fn lowest_comes_first(trick: Trick, done: [Int], number: Int) {
+  require next_works(trick, done), number <= highest_next(trick, done)
+  claim ways_upward(trick, done, number) + ways_after(trick, done)
+    == ways_from(trick, done + [number]) + ways_after(trick, done + [number])
+}
+
+proof fn first_way_comes_first(trick: Trick, done: [Int]) {
+  decreases trick.lines.size - done.size
+  claim ways_from(trick, done) + ways_after(trick, done)
+    == [first_way_from(trick, done)] + ways_after(trick, first_way_from(trick, done))
+
+  if next_works(trick, done) {
+    prove ways_from(trick, done) == ways_upward(trick, done, lowest_next(trick, done))
+    lowest_comes_first(trick, done, lowest_next(trick, done))
+    first_way_comes_first(trick, done + [lowest_next(trick, done)])
+  }
+}
+
+proof fn raising_gives_the_next(trick: Trick, way: [Int]) {
+  require can_happen(trick, way)
+  decreases way.size
+  claim if last_open_in(trick, way) is none { ways_after(trick, way).size == 0 }
+  claim if last_open_in(trick, way) is some(at) {
+    next = way[..at] + [way[at] + 1]
+    can_happen(trick, next)
+      and ways_after(trick, way) == ways_from(trick, next) + ways_after(trick, next)
+  }
+
+  if way.last() is some(number) {
+    earlier = way[..way.size - 1]
+    if number < highest_next(trick, earlier) {
+      lowest_comes_first(trick, earlier, number + 1)
+    } else {
+      prove ways_after(trick, way) == ways_after(trick, earlier)
+      raising_gives_the_next(trick, earlier)
+    }
+  }
+}
