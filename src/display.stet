@@ -86,10 +86,24 @@ pub fn explain(fault: Fault, deck_size: Size) -> Text {
   }
 }
 
-// What ends the error for a way that fails, such as ", when a = 2, b = 1".
+// Each choice among a way's steps, in order and with its number, as in ", when a = 2, b = 1".
+pub spec fn choices_named(trick: Trick, way: [Int]) -> [u8] {
+  number = way.last() else return []
+  earlier = choices_named(trick, way[..way.size - 1])
+  some(Line { step: :choose(_, _), label: some(name), .. }) =
+    trick.lines.get(way.size - 1) else return earlier
+  lead = if earlier.size == 0 { ", when ".bytes } else { earlier + ", ".bytes }
+  lead + name.bytes + " = ".bytes + signed_decimal(number)
+}
+
+// What ends the error for a way that fails.
 pub fn choices_made(trick: Trick, way: [Int]) -> Text {
+  claim result.bytes == choices_named(trick, way)
+
   var text = ""
   for at, number in way {
+    invariant text.bytes == choices_named(trick, way[..at])
+
     line = trick.lines[at]
     if line.step is :choose(_, _) and line.label is some(name) {
       text.add("{if text.is_empty() { ", when " } else { ", " }}{name} = {number}")

@@ -6,7 +6,7 @@ import ./display
 import ./script
 import ./splitting { plain_text }
 import ./trick { Trick, can_happen, first_way_from, is_next_fault }
-import ./ways
+import ./ways { all_ways, cannot_go_wrong, first_ways_work, is_first_failure }
 
 const max_ways = 1_000_000
 
@@ -74,6 +74,36 @@ fn main() -> u8 {
 }
 
 fn check(trick: Trick) -> u8 {
+  spec count = all_ways(trick).size
+  spec all_work = first_ways_work(trick, count)
+  spec is_too_many = count > 1_000_000 and first_ways_work(trick, 1_000_000)
+
+  claim if succeeds {
+    result == if is_too_many { 2 } else if all_work { 0 } else { 1 }
+  }
+
+  // A trick never passes if the spectator could make it go wrong.
+  claim if succeeds and result == 0 { cannot_go_wrong(trick) }
+
+  // Just one way is shown: the first if they all work, and otherwise the first that fails.
+  claim show.calls.size == if is_too_many { 0 } else { 1 }
+  claim before show(shown, begun, ways_tried) {
+    way = first_way_from(trick, begun)
+    identical(shown, trick)
+      and if all_work {
+        way == all_ways(trick)[0]
+          and if trick.has_choice() { ways_tried == count } else { ways_tried is none }
+      } else {
+        is_first_failure(trick, way, 1_000_000)
+      }
+  }
+
+  claim fails == (show failed _)
+  claim never uses Stdout except [show]
+
+  proof ways.no_way_is_skipped(trick)
+  proof ways.no_choice_leaves_one_way(trick)
+
   // With no choice there's just one way, which is checked as it's shown.
   if not trick.has_choice() { return show(trick, [], none) }
 
@@ -120,7 +150,7 @@ fn show(trick: Trick, begun: [Int], ways_tried: Int?) -> u8 {
   claim before reject(line_number, _) { trick.lines.get(steps_shown())?.number == line_number }
   claim before reject(_, reason) {
     last display.explain returned words
-      and reason.bytes == words.bytes + display.choices_made(trick, way).bytes
+      and reason.bytes == words.bytes + display.choices_named(trick, way)
   }
 
   // Lost output never goes unnoticed.

@@ -33,6 +33,30 @@ pub spec fn first_ways_work(trick: Trick, count: Int) -> Bool {
     and every at in 0..count { all_ways(trick)[at].size == trick.lines.size }
 }
 
+// Whether every step works, whatever the spectator has picked before it. This says nothing of how
+// the ways are listed, so it can't share a slip with all_ways.
+pub spec fn cannot_go_wrong(trick: Trick) -> Bool {
+  every done: List<Int> {
+    if can_happen(trick, done) and done.size < trick.lines.size { next_works(trick, done) }
+  }
+}
+
+pub proof fn no_way_is_skipped(trick: Trick) {
+  claim if first_ways_work(trick, all_ways(trick).size) { cannot_go_wrong(trick) }
+
+  prove every done: List<Int> {
+    if can_happen(trick, done) and not next_works(trick, done) { all_ways(trick).has(done) }
+  } by {
+    is_listed(trick, done, done)
+  }
+}
+
+pub proof fn no_choice_leaves_one_way(trick: Trick) {
+  claim if not trick.has_choice() { all_ways(trick) == [first_way_from(trick, [])] }
+
+  if not trick.has_choice() { goes_on_one_way(trick, []) }
+}
+
 // Whether `way` is the first that fails, and is among the first `limit`.
 pub spec fn is_first_failure(trick: Trick, way: [Int], limit: Int) -> Bool {
   at = all_ways(trick).find_where(each_way => each_way.size != trick.lines.size) else return false
@@ -46,14 +70,19 @@ pub fn try_all(trick: Trick, limit: Size) -> Finding {
     count == all_ways(trick).size and count <= limit and first_ways_work(trick, count)
   }
 
+  claim if result is :all_work(_) { all_ways(trick)[0] == first_way_from(trick, []) }
+
   // A failure is the first, and is found if it's within the limit.
-  claim if result is :first_failure(way) { is_first_failure(trick, way, limit) }
+  claim if result is :first_failure(way) {
+    is_first_failure(trick, way, limit) and can_happen(trick, way) and not next_works(trick, way)
+  }
 
   // It gives up only if `limit` ways work and more remain.
   claim if result is :too_many {
     first_ways_work(trick, limit) and all_ways(trick).size > limit
   }
 
+  proof first_way_comes_first(trick, [])
   var begun = List<Int>()
   for tried in 0..limit {
     invariant can_happen(trick, begun) and first_ways_work(trick, tried)

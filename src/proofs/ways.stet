@@ -46,3 +46,40 @@ proof fn raising_gives_the_next(trick: Trick, way: [Int]) {
     }
   }
 }
+
+// A way that goes on from numbers that can happen is one of all the ways.
+proof fn is_listed(trick: Trick, done: [Int], way: [Int]) {
+  require can_happen(trick, done), ways_from(trick, done).has(way)
+  decreases done.size
+  claim all_ways(trick).has(way)
+
+  if done.last() is some(number) {
+    earlier = done[..done.size - 1]
+    prove earlier + [number] == done
+    is_listed_upward(trick, earlier, lowest_next(trick, earlier), number, way)
+    is_listed(trick, earlier, way)
+  }
+}
+
+proof fn is_listed_upward(trick: Trick, done: [Int], from: Int, number: Int, way: [Int]) {
+  require next_works(trick, done), from <= number <= highest_next(trick, done)
+  require ways_from(trick, done + [number]).has(way)
+  decreases number - from
+  claim ways_upward(trick, done, from).has(way)
+
+  if from < number { is_listed_upward(trick, done, from + 1, number, way) }
+}
+
+proof fn goes_on_one_way(trick: Trick, done: [Int]) {
+  require not trick.has_choice()
+  decreases trick.lines.size - done.size
+  claim ways_from(trick, done) == [first_way_from(trick, done)]
+
+  if next_works(trick, done) {
+    number = lowest_next(trick, done)
+    prove number == highest_next(trick, done)
+    prove ways_upward(trick, done, number + 1).size == 0
+    prove ways_from(trick, done) == ways_from(trick, done + [number])
+    goes_on_one_way(trick, done + [number])
+  }
+}
