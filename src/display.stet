@@ -102,8 +102,6 @@ pub fn choices_made(trick: Trick, way: [Int]) -> Text {
 
   var text = ""
   for at, number in way {
-    invariant text.bytes == choices_named(trick, way[..at])
-
     line = trick.lines[at]
     if line.step is :choose(_, _) and line.label is some(name) {
       text.add("{if text.is_empty() { ", when " } else { ", " }}{name} = {number}")

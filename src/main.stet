@@ -102,7 +102,7 @@ fn check(trick: Trick) -> u8 {
   claim never uses Stdout except [show]
 
   proof ways.no_way_is_skipped(trick)
-  proof ways.no_choice_leaves_one_way(trick)
+  proof ways.lowest_way_is_first(trick)
 
   // With no choice there's just one way, which is checked as it's shown.
   if not trick.has_choice() { return show(trick, [], none) }

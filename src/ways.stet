@@ -51,9 +51,12 @@ pub proof fn no_way_is_skipped(trick: Trick) {
   }
 }
 
-pub proof fn no_choice_leaves_one_way(trick: Trick) {
-  claim if not trick.has_choice() { all_ways(trick) == [first_way_from(trick, [])] }
+// The first way takes the lowest numbers, and a trick with no choice has no other.
+pub proof fn lowest_way_is_first(trick: Trick) {
+  claim all_ways(trick)[0] == first_way_from(trick, [])
+  claim if not trick.has_choice() { all_ways(trick).size == 1 }
 
+  first_way_comes_first(trick, [])
   if not trick.has_choice() { goes_on_one_way(trick, []) }
 }
 
@@ -70,8 +73,6 @@ pub fn try_all(trick: Trick, limit: Size) -> Finding {
     count == all_ways(trick).size and count <= limit and first_ways_work(trick, count)
   }
 
-  claim if result is :all_work(_) { all_ways(trick)[0] == first_way_from(trick, []) }
-
   // A failure is the first, and is found if it's within the limit.
   claim if result is :first_failure(way) {
     is_first_failure(trick, way, limit) and can_happen(trick, way) and not next_works(trick, way)
@@ -82,16 +83,15 @@ pub fn try_all(trick: Trick, limit: Size) -> Finding {
     first_ways_work(trick, limit) and all_ways(trick).size > limit
   }
 
-  proof first_way_comes_first(trick, [])
   var begun = List<Int>()
   for tried in 0..limit {
     invariant can_happen(trick, begun) and first_ways_work(trick, tried)
     invariant all_ways(trick)[tried..] == ways_from(trick, begun) + ways_after(trick, begun)
 
+    // The way that's rehearsed is the first of those that remain.
     proof first_way_comes_first(trick, begun)
     rehearsal = trick.rehearse(begun, (_, _, _) => {})
     prove all_ways(trick)[tried] == rehearsal.way
-    prove all_ways(trick)[tried + 1..] == ways_after(trick, rehearsal.way)
     proof raising_gives_the_next(trick, rehearsal.way)
     if rehearsal.fault is not none { return :first_failure(rehearsal.way) }
 

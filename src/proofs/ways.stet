@@ -8,20 +8,12 @@ spec fn ways_after(trick: Trick, done: [Int]) -> [[Int]] {
   ways_upward(trick, earlier, number + 1) + ways_after(trick, earlier)
 }
 
-proof fn lowest_comes_first(trick: Trick, done: [Int], number: Int) {
-  require next_works(trick, done), number <= highest_next(trick, done)
-  claim ways_upward(trick, done, number) + ways_after(trick, done)
-    == ways_from(trick, done + [number]) + ways_after(trick, done + [number])
-}
-
 proof fn first_way_comes_first(trick: Trick, done: [Int]) {
   decreases trick.lines.size - done.size
   claim ways_from(trick, done) + ways_after(trick, done)
     == [first_way_from(trick, done)] + ways_after(trick, first_way_from(trick, done))
 
   if next_works(trick, done) {
-    prove ways_from(trick, done) == ways_upward(trick, done, lowest_next(trick, done))
-    lowest_comes_first(trick, done, lowest_next(trick, done))
     first_way_comes_first(trick, done + [lowest_next(trick, done)])
   }
 }
@@ -38,12 +30,7 @@ proof fn raising_gives_the_next(trick: Trick, way: [Int]) {
 
   if way.last() is some(number) {
     earlier = way[..way.size - 1]
-    if number < highest_next(trick, earlier) {
-      lowest_comes_first(trick, earlier, number + 1)
-    } else {
-      prove ways_after(trick, way) == ways_after(trick, earlier)
-      raising_gives_the_next(trick, earlier)
-    }
+    if number == highest_next(trick, earlier) { raising_gives_the_next(trick, earlier) }
   }
 }
 
@@ -55,7 +42,6 @@ proof fn is_listed(trick: Trick, done: [Int], way: [Int]) {
 
   if done.last() is some(number) {
     earlier = done[..done.size - 1]
-    prove earlier + [number] == done
     is_listed_upward(trick, earlier, lowest_next(trick, earlier), number, way)
     is_listed(trick, earlier, way)
   }
@@ -77,9 +63,6 @@ proof fn goes_on_one_way(trick: Trick, done: [Int]) {
 
   if next_works(trick, done) {
     number = lowest_next(trick, done)
-    prove number == highest_next(trick, done)
-    prove ways_upward(trick, done, number + 1).size == 0
-    prove ways_from(trick, done) == ways_from(trick, done + [number])
     goes_on_one_way(trick, done + [number])
   }
 }
