@@ -65,12 +65,14 @@ pub spec fn amount_of(word: Str, known: Known) -> Amount? {
   Amount.chosen(try known.names.get(word.lower_ascii()))
 }
 
+spec fn alone(amount: Amount) -> Sum { Sum { terms: [Term { amount, is_subtracted: false }] } }
+
 const plus_or_minus = ascii_set("+-")
 
 // A sum is one or more terms, with a + or a - between each and the next.
 pub spec fn sum_of(text: Str, known: Known) -> Sum? {
   if not any byte in text.bytes { plus_or_minus.has(byte) } {
-    return Sum { terms: [Term { amount: try amount_of(text, known) }] }
+    return alone(try amount_of(text, known))
   }
 
   words = text.split_in(plus_or_minus)
@@ -86,8 +88,8 @@ pub spec fn sum_of(text: Str, known: Known) -> Sum? {
 }
 
 pub spec fn position_of(word: Str, known: Known) -> Sum? {
-  if word.lower_ascii() == "top" { return Sum.of(1) }
-  if word.lower_ascii() == "bottom" { Sum.of(known.deck_size) } else { sum_of(word, known) }
+  if word.lower_ascii() == "top" { return alone(:number(1)) }
+  if word.lower_ascii() == "bottom" { alone(:number(known.deck_size)) } else { sum_of(word, known) }
 }
 
 // A range is two sums, with .. between them.

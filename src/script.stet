@@ -274,6 +274,10 @@ fn is_number(word: Str) -> Bool {
 }
 
 fn parse_count(digits: Str, operand: Operand) -> Count {
+  proved require is_number(digits)
+  claim succeeds == (notation.count_of(digits) is not none)
+  claim if succeeds { notation.count_of(digits) == result }
+
   number = digits.to_int() else {
     if digits == operand.word { refuse("{digits} is more cards than the deck holds") }
     refuse("{digits} is too large to work with")
