@@ -9,7 +9,7 @@
   an error for each. The message has both "nothing to choose" and "comes to 0".
 - **Is a name respelled inside a choice's range?** A heading repeats its line as written, so after
   `choose a 1..2` comes `choose b A..all (b = 1)`. Only the part in brackets is taken to be "spelled
-  as it was chosen".
+  as it was chosen". An error that quotes a malformed word gives that as written too.
 
 ## Rules that must always hold
 
