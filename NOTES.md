@@ -2,14 +2,13 @@
 
 ## Open questions about the spec
 
-- **When is a sum too large to work with?** The ticket doesn't say. It's when the sum comes to more
-  than 9,223,372,036,854,775,807. Its terms are added exactly, so it may pass that on the way. A
-  single number above that is malformed wherever it stands, as it always was in a cut.
-- **What if a choice's HIGH comes to 0?** Then it's both below 1 and below LOW, and the ticket gives
-  an error for each. The message has both "nothing to choose" and "comes to 0".
-- **Is a name respelled inside a choice's range?** A heading repeats its line as written, so after
-  `choose a 1..2` comes `choose b A..all (b = 1)`. Only the part in brackets is taken to be "spelled
-  as it was chosen". An error that quotes a malformed word gives that as written too.
+- **What if a `say` number is outside its range?** The ticket doesn't say. No spectator could pick it,
+  so showing it would break rule 7, and showing another would be a guess. It's taken to be an
+  impossible move under rule 5: the script fails at that line with exit code 1, though every way
+  works, and the error gives the range. Should it pass with a warning instead?
+- **Does a trick that fails use its `say` numbers?** The ticket says that the printed decks take them,
+  but rule 7 outranks it, and those decks might not show the fault. So the first way that fails is
+  printed, as it is without `say`, and a heading may read `choose a 1..all say 3 (a = 1)`.
 
 ## Rules that must always hold
 
@@ -21,12 +20,15 @@
    way is skipped, and a choice with nothing to pick never passes. A wrong reveal fails at its line,
    and the error names both cards.
 5. A malformed or impossible move is never skipped or guessed at. It fails at its line, and the
-   error says why. A sum never wraps. A trick that works is refused only if it has more than
-   1,000,000 ways.
+   error says why. A sum never wraps. A trick that works, and whose `say` numbers can be picked, is
+   refused only if it has more than 1,000,000 ways.
 6. Each step up to the first fault is shown once, in order. The deck that's printed after it is the
    real one: every card, in order, with its facing.
 7. The decks printed and the choices named all belong to one real way. That's the first way that
-   fails, or the first of all if none does.
+   fails. If none does, it's the likely way, in which each choice takes its `say` number, or its
+   lowest if it has none.
+8. Adding `say` never makes a trick pass that fails without it. It changes neither the ways that are
+   tried nor their order.
 
 ## Other rules
 
@@ -38,7 +40,15 @@
 - The starting deck may hold the same card twice.
 - A cut may take the whole deck, which changes nothing. The number 0 is malformed wherever it stands.
 - A range may reach past the deck's size. Only a count or a position has to be within the deck.
-- A name may be any word but the five that sums and reveals use, even `cut` or `AS`.
+- A name may be any word but the five that sums and reveals use, even `cut`, `say` or `AS`.
+- A sum is too large when it comes to more than 9,223,372,036,854,775,807. Its terms are added
+  exactly, so it may pass that on the way. A single number above that is malformed wherever it stands.
+- If a choice's HIGH comes to 0, the error has both "nothing to choose" and "comes to 0".
+- A heading repeats its line as written, so after `choose a 1..2` comes `choose b A..all (b = 1)`. An
+  error that quotes a malformed word gives that as written too.
+- A `say` number has to be in its range only in the likely way. An earlier choice without `say` isn't
+  raised to make it fit.
+- A way that fails, or too many ways, is reported ahead of a `say` number that's outside its range.
 - If LOW and HIGH both have a fault, LOW's is reported.
 - Once 1,000,000 ways have worked, the next isn't tried. So the exit code is 2 even if it would fail.
 - Positions count from the top of the deck as it's lying now, whichever way the cards face.
