@@ -76,6 +76,7 @@ pub fn explain(fault: Fault, deck_size: Size) -> Text {
     :nothing_to_choose(_, high) if high < 1 =>
       "there's nothing to choose, since the range's end comes to {high}"
     :nothing_to_choose(low, high) => "there's nothing to choose, since {low} is above {high}"
+    :outside_range(likely, low, high) => "can't say {likely}, since the range is {low}..{high}"
     :packet_too_large(count) => "can't lift {count} cards, since {holds}"
     :past_the_bottom(position) => "there's no position {position}, since {holds}"
     :wrong_card(position, expected, found) =>
@@ -90,7 +91,7 @@ pub fn explain(fault: Fault, deck_size: Size) -> Text {
 pub spec fn choices_named(trick: Trick, way: [Int]) -> [u8] {
   number = way.last() else return []
   earlier = choices_named(trick, way[..way.size - 1])
-  some(Line { step: :choose(_, _), label: some(name), .. }) =
+  some(Line { step: :choose(_, _, _), label: some(name), .. }) =
     trick.lines.get(way.size - 1) else return earlier
   lead = if earlier.size == 0 { ", when ".bytes } else { earlier + ", ".bytes }
   lead + name.bytes + " = ".bytes + signed_decimal(number)
@@ -103,7 +104,7 @@ pub fn choices_made(trick: Trick, way: [Int]) -> Text {
   var text = ""
   for at, number in way {
     line = trick.lines[at]
-    if line.step is :choose(_, _) and line.label is some(name) {
+    if line.step is :choose(_, _, _) and line.label is some(name) {
       text.add("{if text.is_empty() { ", when " } else { ", " }}{name} = {number}")
     }
   }

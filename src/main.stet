@@ -158,7 +158,7 @@ fn show(trick: Trick, begun: [Int], ways_tried: Int?) -> u8 {
   claim never uses Stdout except [io.write_stdout]
 
   io.write_stdout(display.opening(trick.start))
-  outcome = trick.rehearse(begun, (line, number, deck) => {
+  outcome = trick.rehearse(begun, :lowest, (line, number, deck) => {
     io.write_stdout(display.after_line(line, number, deck))
   })
 

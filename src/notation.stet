@@ -95,7 +95,7 @@ pub spec fn position_of(word: Str, known: Known) -> Sum? {
 // A range is two sums, with .. between them.
 pub spec fn choice_of(range: Str, known: Known) -> Step? {
   (low, some(high)) = range.cut_text("..") else return none
-  Step.choose(try sum_of(low, known), try sum_of(high, known))
+  Step.choose(try sum_of(low, known), try sum_of(high, known), none)
 }
 
 // What a heading calls its step's number, given the word after the keyword.

@@ -90,10 +90,10 @@ fn parse_lines(texts: [Str]) -> Trick {
         deck_size = Count.of(cards.size)
           else refuse("expected the deck first, as in `deck AS 2H 3C`, but found `{first}`")
         step = parse_step(first, words[1..], Scope { deck_size, earlier: lines, names })
-        prove (step is :choose(_, _)) == (words[0].lower_ascii() == "choose")
+        prove (step is :choose(_, _, _)) == (words[0].lower_ascii() == "choose")
         prove words.size >= 2
         prove lines.size == notation.step_numbers(texts, index).size
-        if step is :choose(_, _) { add_name(edit names, words[1], lines.size) }
+        if step is :choose(_, _, _) { add_name(edit names, words[1], lines.size) }
         prove identical(SpecMap.of(names), notation.names_chosen(texts, index + 1))
         lines.push(Line { number, text: words.join(" "), label: label_for(words[1]), step })
       }
@@ -213,7 +213,7 @@ fn parse_range(word: Str, scope: Scope) -> Step {
 
   operand = Operand { word, expected: "a range, such as 1..all" }
   (low, some(high)) = word.cut_text("..") else refuse(operand.mismatch())
-  :choose(parse_sum(low, operand, scope), parse_sum(high, operand, scope))
+  :choose(parse_sum(low, operand, scope), parse_sum(high, operand, scope), none)
 }
 
 // A heading gives its step's number, unless the line already says so plainly.

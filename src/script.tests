@@ -96,8 +96,8 @@ test "a line with the wrong words says how to write it" {
 test "a choice is a step, and its name stands for it in either case" {
   trick = parse("deck AS 2S\ncut 1\nCHOOSE Cut 1..all\nchoose as cUT..2\nreveal AS AS")
   expect trick.lines[1..].map(line => line.step) == [
-    :choose(Sum.of(1), Sum.of(2)),
-    :choose(Sum { terms: [Term { amount: :chosen(1) }] }, Sum.of(2)),
+    :choose(Sum.of(1), Sum.of(2), none),
+    :choose(Sum { terms: [Term { amount: :chosen(1) }] }, Sum.of(2), none),
     :show(Reveal { position: Sum { terms: [Term { amount: :chosen(2) }] }, card: ace }),
   ]
 

@@ -6,7 +6,12 @@ import ./card { Card }
 import ./deck { Deck, Facing, Placed }
 import ./sum { Count, NoCard, Sum, has_value, lacks, value_of }
 
-pub type Step = cut(Sum) | turn_over(Sum) | show(Reveal) | choose(low: Sum, high: Sum)
+// A choice's `likely` number is the one after `say`.
+pub type Step =
+  | cut(Sum)
+  | turn_over(Sum)
+  | show(Reveal)
+  | choose(low: Sum, high: Sum, likely: Count?)
 
 // Either facing will do if there's none here.
 pub data Reveal { position: Sum, card: Card, facing: Facing? = none }
@@ -17,7 +22,10 @@ pub data Line { number: Int, text: Text, label: Text? = none, step: Step }
 
 pub data Trick { start: Deck, lines: List<Line> }
 
-pub fn Trick.has_choice(self) -> Bool { @lines.any(line => line.step is :choose(_, _)) }
+pub fn Trick.has_choice(self) -> Bool { @lines.any(line => line.step is :choose(_, _, _)) }
+
+// Which number a choice takes in a rehearsal. One with no likely number always takes its lowest.
+pub type Picking = lowest | likely
 
 // How one way went. If there's a fault, it's in the step after the last that has a number.
 // `last_open` is the index of the last step that could have taken a higher number.
@@ -29,6 +37,7 @@ pub type Fault =
   | below_one(value: i128)
   | too_large(value: i128)
   | nothing_to_choose(low: Count, high: i128)
+  | outside_range(likely: Count, low: Count, high: Count)
   | packet_too_large(count: Count)
   | past_the_bottom(position: Count)
   | wrong_card(position: Count, expected: Card, found: Card)
@@ -39,7 +48,7 @@ spec fn ends_of(step: Step) -> (Sum, Sum) {
   match step {
     :cut(sum) | :turn_over(sum) => (sum, sum)
     :show(wanted) => (wanted.position, wanted.position)
-    :choose(low, high) => (low, high)
+    :choose(low, high, _) => (low, high)
   }
 }
 
@@ -62,7 +71,7 @@ spec fn fits(cards: [Placed], step: Step, number: Int) -> Bool {
     :show(wanted) => 1 <= number <= cards.size
       and cards[number - 1].card == wanted.card
       and (wanted.facing is none or wanted.facing == cards[number - 1].facing)
-    :choose(_, _) => true
+    :choose(_, _, _) => true
   }
 }
 
@@ -117,7 +126,7 @@ spec fn after_step(cards: [Placed], step: Step, number: Int) -> [Placed] {
   match step {
     :cut(_) => cards[number..] + cards[..number]
     :turn_over(_) => cards[..number].reversed().map(other_side_up) + cards[number..]
-    :show(_) | :choose(_, _) => cards
+    :show(_) | :choose(_, _, _) => cards
   }
 }
 
@@ -208,9 +217,13 @@ pub spec fn is_next_fault(trick: Trick, done: [Int], fault: Fault) -> Bool {
 }
 
 // Does the steps in order, from the starting deck. The first ones take the numbers in `begun`, and
-// the rest take the lowest that they can. After each step that works, `watch` gets its number and
-// the deck.
-pub fn Trick.rehearse<E>(self, begun: [Int], watch: fn(Line, Int, Deck) fails E) -> Rehearsal {
+// the rest go by `picking`. After each step that works, `watch` gets its number and the deck.
+pub fn Trick.rehearse<E>(
+  self,
+  begun: [Int],
+  picking: Picking,
+  watch: fn(Line, Int, Deck) fails E,
+) -> Rehearsal {
   proved require can_happen(self, begun)
   claim if succeeds { result.way == first_way_from(self, begun) }
   claim if succeeds { result.last_open == last_open_in(self, result.way) }
@@ -238,7 +251,17 @@ pub fn Trick.rehearse<E>(self, begun: [Int], watch: fn(Line, Int, Deck) fails E)
       return Rehearsal { way, fault, last_open }
     }
 
-    number = if at < begun.size { begun[at] } else { low }
+    var number = low
+    if at < begun.size {
+      number = begun[at]
+    } else if picking == :likely and line.step is :choose(_, _, some(likely)) {
+      if not low <= likely <= high {
+        return Rehearsal { way, fault: :outside_range(likely, low, high), last_open }
+      }
+
+      number = likely
+    }
+
     if perform(edit deck, line.step, number) is some(fault) {
       return Rehearsal { way, fault, last_open }
     }
@@ -263,7 +286,7 @@ fn range_of(step: Step, deck: Deck, done: [Int]) -> (Count, Count) {
       count = count_from(total_of(sum, deck, done))
       (count, count)
     }
-    :choose(from, to) => {
+    :choose(from, to, _) => {
       low = count_from(total_of(from, deck, done))
       high = total_of(to, deck, done)
       if low > high { fail Fault.nothing_to_choose(low, high) }
@@ -292,7 +315,7 @@ fn perform(edit deck: Deck, step: Step, number: Count) -> Fault? {
     :cut(_) => deck.cut(number)
     :turn_over(_) => deck.turn_over(number)
     :show(wanted) => return reveal_fault(deck, wanted, number)
-    :choose(_, _) => {}
+    :choose(_, _, _) => {}
   }
 
   none

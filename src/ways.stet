@@ -90,7 +90,7 @@ pub fn try_all(trick: Trick, limit: Size) -> Finding {
 
     // The way that's rehearsed is the first of those that remain.
     proof first_way_comes_first(trick, begun)
-    rehearsal = trick.rehearse(begun, (_, _, _) => {})
+    rehearsal = trick.rehearse(begun, :lowest, (_, _, _) => {})
     proof raising_gives_the_next(trick, rehearsal.way)
     if rehearsal.fault is not none { return :first_failure(rehearsal.way) }
 
