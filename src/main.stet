@@ -5,7 +5,7 @@ import system
 import ./display
 import ./script
 import ./splitting { plain_text }
-import ./trick { Trick, can_happen, first_way_from, is_next_fault }
+import ./trick { Picking, Trick, can_happen, first_way_from, is_next_fault }
 import ./ways { all_ways, cannot_go_wrong, first_ways_work, is_first_failure }
 
 const max_ways = 1_000_000
@@ -87,7 +87,7 @@ fn check(trick: Trick) -> u8 {
 
   // Just one way is shown: the first if they all work, and otherwise the first that fails.
   claim show.calls.size == if is_too_many { 0 } else { 1 }
-  claim before show(shown, begun, ways_tried) {
+  claim before show(shown, begun, _, ways_tried) {
     way = first_way_from(trick, begun)
     identical(shown, trick)
       and if all_work {
@@ -105,11 +105,11 @@ fn check(trick: Trick) -> u8 {
   proof ways.lowest_way_is_first(trick)
 
   // With no choice there's just one way, which is checked as it's shown.
-  if not trick.has_choice() { return show(trick, [], none) }
+  if not trick.has_choice() { return show(trick, [], :lowest, none) }
 
   match ways.try_all(trick, max_ways) {
-    :all_work(count) => show(trick, [], count)
-    :first_failure(way) => show(trick, way, none)
+    :all_work(count) => show(trick, [], :likely, count)
+    :first_failure(way) => show(trick, way, :lowest, none)
     :too_many => report(
       2,
       "the trick has more than {max_ways.with_commas()} ways of choosing, which is too many to check",
@@ -117,8 +117,8 @@ fn check(trick: Trick) -> u8 {
   }
 }
 
-// Prints the first way that begins with these numbers, and how it ends.
-fn show(trick: Trick, begun: [Int], ways_tried: Int?) -> u8 {
+// Prints the way that begins with these numbers and goes on by `picking`, and how it ends.
+fn show(trick: Trick, begun: [Int], picking: Picking, ways_tried: Int?) -> u8 {
   proved require can_happen(trick, begun)
   spec way = first_way_from(trick, begun)
 
@@ -158,7 +158,7 @@ fn show(trick: Trick, begun: [Int], ways_tried: Int?) -> u8 {
   claim never uses Stdout except [io.write_stdout]
 
   io.write_stdout(display.opening(trick.start))
-  outcome = trick.rehearse(begun, :lowest, (line, number, deck) => {
+  outcome = trick.rehearse(begun, picking, (line, number, deck) => {
     io.write_stdout(display.after_line(line, number, deck))
   })
 

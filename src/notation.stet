@@ -93,9 +93,20 @@ pub spec fn position_of(word: Str, known: Known) -> Sum? {
 }
 
 // A range is two sums, with .. between them.
-pub spec fn choice_of(range: Str, known: Known) -> Step? {
+pub spec fn range_of(range: Str, known: Known) -> (Sum, Sum)? {
   (low, some(high)) = range.cut_text("..") else return none
-  Step.choose(try sum_of(low, known), try sum_of(high, known), none)
+  (try sum_of(low, known), try sum_of(high, known))
+}
+
+// A choice has a new name and a range, and may end with `say` and a number.
+pub spec fn choice_of(operands: [Str], known: Known) -> Step? {
+  if operands.size != 2 and operands.size != 4 { return none }
+  if not is_name(operands[0]) or known.names.has(operands[0].lower_ascii()) { return none }
+
+  (low, high) = try range_of(operands[1], known)
+  if operands.size == 2 { return Step.choose(low, high, none) }
+  if operands[2].lower_ascii() != "say" { return none }
+  Step.choose(low, high, try count_of(operands[3]))
 }
 
 // What a heading calls its step's number, given the word after the keyword.
@@ -112,11 +123,7 @@ pub spec fn step_of(keyword: Str, operands: [Str], known: Known) -> Step? {
     return Step.turn_over(try sum_of(operands[0], known))
   }
 
-  if verb == "choose" and operands.size == 2 {
-    if not is_name(operands[0]) or known.names.has(operands[0].lower_ascii()) { return none }
-    return choice_of(operands[1], known)
-  }
-
+  if verb == "choose" { return choice_of(operands, known) }
   if verb != "reveal" or operands.size != 2 { return none }
   position = try position_of(operands[0], known)
   Step.show(Reveal { position, card: try card_of(operands[1]), facing: mark_of(operands[1]) })

@@ -175,12 +175,7 @@ fn parse_step(keyword: Str, operands: [Str], scope: Scope) -> Step {
       (card, facing) = parse_card(word)
       :show(Reveal { position: parse_position(position, scope), card, facing })
     }
-    "choose" => {
-      [name, range] =
-        operands else refuse("a choice takes a name and a range, as in `choose a 1..all`")
-      check_new_name(name, scope)
-      parse_range(range, scope)
-    }
+    "choose" => parse_choice(operands, scope)
     else => refuse("expected deck, choose, cut, turnover or reveal, but found `{keyword}`")
   }
 }
@@ -207,13 +202,37 @@ fn check_new_name(word: Str, scope: Scope) {
   refuse("`{name}` was already chosen, on line {line.number}")
 }
 
-fn parse_range(word: Str, scope: Scope) -> Step {
-  claim succeeds == (notation.choice_of(word, scope.known()) is not none)
-  claim if succeeds { notation.choice_of(word, scope.known()) == result }
+fn parse_choice(operands: [Str], scope: Scope) -> Step {
+  claim succeeds == (notation.choice_of(operands, scope.known()) is not none)
+  claim if succeeds { notation.choice_of(operands, scope.known()) == result }
+
+  has_say = operands.size > 2 and operands[2].equals_no_case_ascii("say")
+  if operands.size != 2 and not has_say {
+    refuse("a choice takes a name and a range, as in `choose a 1..all`")
+  }
+
+  check_new_name(operands[0], scope)
+  (low, high) = parse_range(operands[1], scope)
+  :choose(low, high, if has_say { parse_likely(operands[3..]) } else { none })
+}
+
+// Reads the words after `say`.
+fn parse_likely(words: [Str]) -> Count {
+  [word] = words else refuse("`say` takes one number, as in `choose a 1..all say 3`")
+  if not is_number(word) {
+    refuse("expected digits alone after `say`, but found `{word}`")
+  }
+
+  parse_count(word, counts_cards: false)
+}
+
+fn parse_range(word: Str, scope: Scope) -> (Sum, Sum) {
+  claim succeeds == (notation.range_of(word, scope.known()) is not none)
+  claim if succeeds { notation.range_of(word, scope.known()) == result }
 
   operand = Operand { word, expected: "a range, such as 1..all" }
   (low, some(high)) = word.cut_text("..") else refuse(operand.mismatch())
-  :choose(parse_sum(low, operand, scope), parse_sum(high, operand, scope), none)
+  (parse_sum(low, operand, scope), parse_sum(high, operand, scope))
 }
 
 // A heading gives its step's number, unless the line already says so plainly.
@@ -256,7 +275,10 @@ fn parse_amount(word: Str, operand: Operand, scope: Scope) -> Amount {
   claim succeeds == (notation.amount_of(word, scope.known()) is not none)
   claim if succeeds { notation.amount_of(word, scope.known()) == result }
 
-  if is_number(word) { return :number(parse_count(word, operand)) }
+  if is_number(word) {
+    return :number(parse_count(word, counts_cards: word == operand.word))
+  }
+
   match word.lower_ascii() {
     "all" => :number(scope.deck_size)
     "firstdown" => :first(:down)
@@ -273,13 +295,13 @@ fn is_number(word: Str) -> Bool {
   not word.is_empty() and word.bytes.all(byte => byte.is_digit())
 }
 
-fn parse_count(digits: Str, operand: Operand) -> Count {
+fn parse_count(digits: Str, counts_cards: Bool) -> Count {
   proved require is_number(digits)
   claim succeeds == (notation.count_of(digits) is not none)
   claim if succeeds { notation.count_of(digits) == result }
 
   number = digits.to_int() else {
-    if digits == operand.word { refuse("{digits} is more cards than the deck holds") }
+    if counts_cards { refuse("{digits} is more cards than the deck holds") }
     refuse("{digits} is too large to work with")
   }
 
