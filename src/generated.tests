@@ -22,6 +22,7 @@ type Word = one | all | first_down | first_up | largest | name(NameAt)
 // Where a range ends. None has more than four numbers, so that the model can keep every way.
 type High = low_plus(Extra) | fixed(Extra) | below_low
 type Extra = Int where 1 <= it <= 3
+type Likely = Int where 1 <= it <= 5
 
 const names: List<Text> = ["a", "Cut", "AS"]
 
@@ -34,7 +35,7 @@ type Action =
   | turnover(u16)
   | turnover_all
   | move_by_sum(Word, Terms, is_turnover: Bool)
-  | choose(Word, Terms, High)
+  | choose(Word, Terms, High, Likely?)
   | peek(Place, is_marked: Bool)
   | guess(Place, Pick, is_up: Bool?)
   | nothing
@@ -149,13 +150,14 @@ fn Draft.line(self, action: Action) -> Text {
     :turnover_all => "turnover all"
     :move_by_sum(first, terms, is_turnover) =>
       "{if is_turnover { "turnover" } else { "cut" }} {@sum(@term(first), terms)}"
-    :choose(first, terms, high) => {
+    :choose(first, terms, high, likely) => {
       name = names.get(@choices) else return ""
       low = @sum(@term(first), terms)
+      say = if likely is some(number) { " say {number}" } else { "" }
       match high {
-        :low_plus(extra) => "choose {name} {low}..{low}+{extra}"
-        :fixed(number) => "choose {name} {low}..{number + 1}"
-        :below_low => "choose {name} {low}..{low}-1"
+        :low_plus(extra) => "choose {name} {low}..{low}+{extra}{say}"
+        :fixed(number) => "choose {name} {low}..{number + 1}{say}"
+        :below_low => "choose {name} {low}..{low}-1{say}"
       }
     }
     :peek(place, is_marked) => {
@@ -231,6 +233,16 @@ const malformed_lines: List<Text> = [
   "choose b 1...2",
   "choose b 1..bottom",
   "choose b 1..2 3",
+  "choose b 1..2 say",
+  "choose b 1..2 say 0",
+  "choose b 1..2 say +1",
+  "choose b 1..2 say 1+1",
+  "choose b 1..2 say a",
+  "choose b 1..2 say all",
+  "choose b 1..2 say 9223372036854775808",
+  "choose b 1..2 say 1 2",
+  "choose b 1..2 sya 1",
+  "choose b say 1 1..2",
   "choose b2 1..2",
   "choose all 1..2",
   "turnover",
@@ -313,6 +325,43 @@ test "tricks with three choices get the model's answer" with scenarios {
           "deck AS AS AS 2S\nchoose a 1..all-1\nturnover a\nchoose b {second}\ncut b\n"
             + "choose c {third}\n{last}"
         )
+      }
+    }
+  })
+}
+
+test "any one slip in a trick with `say` gets the model's answer" with scenarios {
+  source = "deck AS..4S\nchoose a 1..3 say 2\ncut a\nchoose b a+1..4 SAY 4\nturnover b\n"
+  expect outcome_of(source).stdout.contains("Tried 6 ways")
+  key = each("", " ", "\n", "#", "0", "1", "3", "a", "+")
+  scenarios.run(main.main, autostart: false, () => {
+    for at in 0..source.size {
+      for count in 0..=1 {
+        expect_agreement("{source[..at]}{key}{source[at + count..]}")
+      }
+    }
+  })
+}
+
+// The numbers fall below, within and above ranges that depend on an earlier choice.
+test "`say` hides no failure, and changes no verdict's lines" with scenarios {
+  range = each("1..a", "a+1..all", "firstdown..all", "a..2")
+  last = each("cut b-a", "reveal firstdown QH")
+  scenarios.run(main.main, autostart: false, () => {
+    template =
+      "deck QH AS..3S\nchoose a 1..3<a>\nturnover a\nchoose b {range}<b>\nturnover b\n{last}"
+    plain = run_command("-", input: template.replace("<a>", "").replace("<b>", ""))
+    says = ["", " say 1", " say 2", " say 3", " say 4", " say 5"]
+    for first in says {
+      for second in says {
+        source = template.replace("<a>", first).replace("<b>", second)
+        outcome = run_command("-", input: source)
+        expect outcome == outcome_of(source)
+        if plain.exit_code != 0 {
+          expect outcome.exit_code == plain.exit_code and outcome.stderr == plain.stderr
+        } else if outcome.exit_code == 0 {
+          expect outcome.stdout.lines().last_items(2) == plain.stdout.lines().last_items(2)
+        }
       }
     }
   })

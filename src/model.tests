@@ -158,7 +158,8 @@ pub type Model {
   error: Text? = none,
   reveals: Int = 0,
   choices: List<Choice> = [],
-  higher_picks: Int = 0,  // how many numbers the line that was just read left for other ways
+  higher_picks: Int = 0,        // how many numbers the line that was just read left for other ways
+  is_likely_way: Bool = false,  // whether a choice takes its number after `say`
 }
 
 pub fn Model.new() -> Model { Model {} }
@@ -264,8 +265,22 @@ fn Model.look(edit self, position: Int, code: Str, is_up: Bool?) {
   )
 }
 
+// The number in a choice's last words, which are none or begin with `say`.
+fn number_said(words: [Text]) -> Int? {
+  if words.is_empty() { return none }
+  if words.size != 2 {
+    malformed("`say` takes one number, as in `choose a 1..all say 3`")
+  }
+
+  if words[1].trim_chars(digit_set) != "" {
+    malformed("expected digits alone after `say`, but found `{words[1]}`")
+  }
+
+  number(words[1], false)
+}
+
 // The spectator passes over the lowest `skipped` numbers.
-fn Model.choose(edit self, name: Str, range: Str, skipped: Int) {
+fn Model.choose(edit self, name: Str, range: Str, last_words: [Text], skipped: Int) {
   if not is_name(name) {
     malformed(
       "expected a name, made of letters and other than all, top, bottom, firstdown or firstup, "
@@ -292,7 +307,12 @@ fn Model.choose(edit self, name: Str, range: Str, skipped: Int) {
 
   high = @usable(to)
 
-  number = low + skipped
+  var number = low + skipped
+  if number_said(last_words) is some(said) and @is_likely_way {
+    if said < low or said > high { @fault("can't say {said}, since the range is {low}..{high}") }
+    number = said
+  }
+
   if @error is none { @higher_picks = high - number }
   @choices.push(Choice { name, number, line_number: @line_number })
   @ending = " ({name} = {number})"
@@ -300,7 +320,8 @@ fn Model.choose(edit self, name: Str, range: Str, skipped: Int) {
 
 fn Model.step(edit self, words: [Text], skipped: Int) {
   match words.map(word => word.upper_ascii()) {
-    ["CHOOSE", _, _] => @choose(words[1], words[2], skipped)
+    ["CHOOSE", _, _] | ["CHOOSE", _, _, "SAY", ..] =>
+      @choose(words[1], words[2], words[3..], skipped)
     ["CHOOSE", ..] => malformed("a choice takes a name and a range, as in `choose a 1..all`")
     ["CUT", _] => @lift(words[1], false)
     ["CUT", ..] => malformed("a cut takes one number, as in `cut 3`")
@@ -382,6 +403,12 @@ fn Model.ways_through(self, line_number: Int, words: [Text]) -> List<Model> {
   }
 }
 
+fn likely_way(source: [u8]) -> Model {
+  var model = Model { is_likely_way: true }
+  for at, words in words_by_line(source) { model.read_line(at + 1, words) }
+  model
+}
+
 // It keeps all the ways side by side, so it's only for scripts that have few, and has no limit.
 pub fn outcome_of(source: [u8]) -> CommandResult {
   var models: List<Model> = [Model()]
@@ -391,7 +418,7 @@ pub fn outcome_of(source: [u8]) -> CommandResult {
     }
   }
 
-  model = models.first_where(way => way.error is not none) else models[0]
+  model = models.first_where(way => way.error is not none) else likely_way(source)
   if model.start.is_empty() {
     return rejection("the script has no deck. Begin it with a line such as `deck AS 2H 3C`")
   }

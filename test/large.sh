@@ -39,13 +39,21 @@ END
 expect_verdict million 'The trick works: 1 reveal checked.'
 "$PROGRAM" million | grep -qxF 'Tried 1,000,000 ways of choosing.'
 
-# One more is too many.
-printf 'deck AS\nchoose a 1..1000001\n' > too_many
-code=0
-"$PROGRAM" too_many > out 2> err || code=$?
-[ "$code" = 2 ]
-[ ! -s out ]
-grep -qF 'more than 1,000,000 ways' err
+# Likely numbers change what's shown, and every way is still tried.
+sed '/^choose/s/$/ say 30/' million > likely
+"$PROGRAM" likely > out
+grep -qxF 'line 8: cut all-b (all-b = 22)' out
+grep -qxF 'Tried 1,000,000 ways of choosing.' out
+
+# One more is too many, whatever `say` has.
+for say in '' 'say 2' 'say 1000002'; do
+  printf 'deck AS\nchoose a 1..1000001 %s\n' "$say" > too_many
+  code=0
+  "$PROGRAM" too_many > out 2> err || code=$?
+  [ "$code" = 2 ]
+  [ ! -s out ]
+  grep -qF 'more than 1,000,000 ways' err
+done
 
 # A fault in the millionth way is still found, however many remain.
 printf 'deck AS\nchoose a 1..9223372036854775807\nchoose b 1000000-a..1000000-a\n' > late
