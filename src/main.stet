@@ -5,7 +5,7 @@ import system
 import ./display
 import ./script
 import ./splitting { plain_text }
-import ./trick { Picking, Trick, can_happen, first_way_from, is_next_fault }
+import ./trick { Picking, Trick, can_happen, is_next_fault, likely_way_from, way_from }
 import ./ways { all_ways, cannot_go_wrong, first_ways_work, is_first_failure }
 
 const max_ways = 1_000_000
@@ -77,21 +77,29 @@ fn check(trick: Trick) -> u8 {
   spec count = all_ways(trick).size
   spec all_work = first_ways_work(trick, count)
   spec is_too_many = count > 1_000_000 and first_ways_work(trick, 1_000_000)
+  spec likely_way = likely_way_from(trick, [])
 
   claim if succeeds {
-    result == if is_too_many { 2 } else if all_work { 0 } else { 1 }
+    result
+      == if is_too_many {
+        2
+      } else if all_work and likely_way.size == trick.lines.size {
+        0
+      } else {
+        1
+      }
   }
 
   // A trick never passes if the spectator could make it go wrong.
   claim if succeeds and result == 0 { cannot_go_wrong(trick) }
 
-  // Just one way is shown: the first if they all work, and otherwise the first that fails.
+  // Just one way is shown: the likely one if they all work, and otherwise the first that fails.
   claim show.calls.size == if is_too_many { 0 } else { 1 }
-  claim before show(shown, begun, _, ways_tried) {
-    way = first_way_from(trick, begun)
+  claim before show(shown, begun, picking, ways_tried) {
+    way = way_from(trick, begun, picking)
     identical(shown, trick)
       and if all_work {
-        way == all_ways(trick)[0]
+        way == likely_way
           and if trick.has_choice() { ways_tried == count } else { ways_tried is none }
       } else {
         is_first_failure(trick, way, 1_000_000)
@@ -103,6 +111,7 @@ fn check(trick: Trick) -> u8 {
 
   proof ways.no_way_is_skipped(trick)
   proof ways.lowest_way_is_first(trick)
+  proof ways.likely_way_is_first_without_say(trick)
 
   // With no choice there's just one way, which is checked as it's shown.
   if not trick.has_choice() { return show(trick, [], :lowest, none) }
@@ -120,7 +129,10 @@ fn check(trick: Trick) -> u8 {
 // Prints the way that begins with these numbers and goes on by `picking`, and how it ends.
 fn show(trick: Trick, begun: [Int], picking: Picking, ways_tried: Int?) -> u8 {
   proved require can_happen(trick, begun)
-  spec way = first_way_from(trick, begun)
+  spec way = way_from(trick, begun, picking)
+
+  // Whatever `say` has, the spectator really could pick the numbers that are shown.
+  claim can_happen(trick, way)
 
   // The starting deck is written first. Then comes each step that works, once and in order, with
   // the deck that it really left. The verdict is last, and only if they all work.

@@ -207,11 +207,45 @@ pub spec fn first_way_from(trick: Trick, done: [Int]) -> [Int] {
   first_way_from(trick, done + [lowest_next(trick, done)])
 }
 
-// Whether there's a next step that doesn't work, and all that `fault` says is true of it.
+// The next step's number after `say`, or its lowest if it has none.
+pub spec fn likely_next(trick: Trick, done: [Int]) -> Int {
+  line = trick.lines.get(done.size) else return 0
+  if line.step is :choose(_, _, some(likely)) { likely } else { lowest_next(trick, done) }
+}
+
+// The way that goes on from `done` with the likely numbers. It stops at the trick's end, at its
+// first fault, or at a number that the spectator couldn't pick.
+pub spec fn likely_way_from(trick: Trick, done: [Int]) -> [Int] {
+  decreases trick.lines.size - done.size
+  claim done.size <= result.size and result[..done.size] == done
+  claim if can_happen(trick, done) { can_happen(trick, result) }
+
+  if not next_works(trick, done) { return done }
+  number = likely_next(trick, done)
+  if not lowest_next(trick, done) <= number <= highest_next(trick, done) { return done }
+  likely_way_from(trick, done + [number])
+}
+
+pub spec fn way_from(trick: Trick, done: [Int], picking: Picking) -> [Int] {
+  match picking {
+    :lowest => first_way_from(trick, done)
+    :likely => likely_way_from(trick, done)
+  }
+}
+
+// Whether there's a next step that doesn't work, or that can't take its likely number, and all that
+// `fault` says is true of it.
 pub spec fn is_next_fault(trick: Trick, done: [Int], fault: Fault) -> Bool {
   line = trick.lines.get(done.size) else return false
   cards = cards_after(trick, done)
-  if next_works(trick, done) { return false }
+  if next_works(trick, done) {
+    return fault is :outside_range(likely, low, high)
+      and likely == likely_next(trick, done)
+      and low == lowest_next(trick, done)
+      and high == highest_next(trick, done)
+      and not low <= likely <= high
+  }
+
   if not has_range(line.step, cards, done) { return explains_range(fault, line.step, cards, done) }
   explains_misfit(fault, cards, line.step, lowest_next(trick, done))
 }
@@ -225,10 +259,10 @@ pub fn Trick.rehearse<E>(
   watch: fn(Line, Int, Deck) fails E,
 ) -> Rehearsal {
   proved require can_happen(self, begun)
-  claim if succeeds { result.way == first_way_from(self, begun) }
+  claim if succeeds { result.way == way_from(self, begun, picking) }
   claim if succeeds { result.last_open == last_open_in(self, result.way) }
 
-  // A way passes exactly when every move is possible and every reveal is right.
+  // A way passes exactly when every move and pick is possible and every reveal is right.
   claim if succeeds { (result.fault is none) == (result.way.size == @lines.size) }
 
   // Otherwise it stops at the first step that doesn't work, for a reason that's true.
@@ -240,8 +274,12 @@ pub fn Trick.rehearse<E>(
     invariant way.size == at and can_happen(self, way) and deck.cards == cards_after(self, way)
     invariant last_open == last_open_in(self, way)
     invariant if at <= begun.size { way == begun[..at] }
-    invariant if at >= begun.size { first_way_from(self, way) == first_way_from(self, begun) }
-    invariant at <= first_way_from(self, begun).size and way == first_way_from(self, begun)[..at]
+    invariant if at >= begun.size {
+      way_from(self, way, picking) == way_from(self, begun, picking)
+    }
+
+    invariant at <= way_from(self, begun, picking).size
+      and way == way_from(self, begun, picking)[..at]
 
     prove if at < begun.size { can_happen(self, begun[..at + 1]) } by {
       start_can_happen(self, begun, at + 1)

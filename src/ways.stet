@@ -1,9 +1,10 @@
 // Tries every way that the spectator could choose. trick.stet says how a way is written.
 import ./trick {
-  Trick, can_happen, first_way_from, highest_next, last_open_in, lowest_next, next_works,
+  Step, Trick, can_happen, cards_after, first_way_from, highest_next, last_open_in, likely_way_from,
+  lowest_next, next_works,
 }
 
-part proofs/ways
+part proofs/ways, proofs/say
 
 pub type Finding = all_work(count: Int) | first_failure(way: List<Int>) | too_many
 
@@ -58,6 +59,38 @@ pub proof fn lowest_way_is_first(trick: Trick) {
 
   first_way_comes_first(trick, [])
   if not trick.has_choice() { goes_on_one_way(trick, []) }
+}
+
+// A trick with no `say` is shown in its first way.
+pub proof fn likely_way_is_first_without_say(trick: Trick) {
+  claim if not has_say(trick) { likely_way_from(trick, []) == all_ways(trick)[0] }
+
+  lowest_way_is_first(trick)
+  if not has_say(trick) { likely_is_lowest(trick, []) }
+}
+
+spec fn has_say(trick: Trick) -> Bool {
+  any line in trick.lines { line.step is :choose(_, _, some(_)) }
+}
+
+// Adding `say` changes no way, so it can't hide one that fails.
+pub proof fn say_changes_no_way(trick: Trick, other: Trick) {
+  require differ_only_in_say(trick, other)
+  claim all_ways(trick) == all_ways(other)
+
+  same_ways_from(trick, other, [])
+}
+
+spec fn differ_only_in_say(trick: Trick, other: Trick) -> Bool {
+  trick.start.cards == other.start.cards
+    and trick.lines.size == other.lines.size
+    and every at, line in trick.lines {
+      without_say(line.step) == without_say(other.lines[at].step)
+    }
+}
+
+spec fn without_say(step: Step) -> Step {
+  if step is :choose(low, high, _) { :choose(low, high, none) } else { step }
 }
 
 // Whether `way` is the first that fails, and is among the first `limit`.
