@@ -22,6 +22,8 @@ const closed_pipe_exit_code: u8 = 141
 //     choose a 1..all-1  # the spectator picks a number, and every pick is checked
 //     cut a+1            # a number may be a sum
 //
+// End a choice with `say 2` to see the decks for that pick, if the trick works.
+//
 // Exits with 0 if the trick works, 1 if its script has a fault, and 2 if it couldn't be checked.
 data Options {
   file: cli.FileOrDash,  // the trick to check, or - for standard input
