@@ -32,6 +32,18 @@ expect_exit 1 sh -c '"$PROGRAM" fails 2>&1'
 tail -n 1 out > last
 expect_text last 'cardcheck: line 3:'
 
+# A warning comes after all the output.
+printf 'deck JK AS JK\ncut 2\nreveal top JK\n' > doubled
+expect_exit 0 sh -c '"$PROGRAM" doubled 2>&1'
+tail -n 1 out > last
+expect_text last 'cardcheck: warning: line 3: JK is in the deck 2 times'
+
+# The trick passes even if its warning is lost.
+expect_exit 0 sh -c '"$PROGRAM" doubled 2>&-'
+if [ -c /dev/full ]; then
+  expect_exit 0 sh -c '"$PROGRAM" doubled 2> /dev/full'
+fi
+
 # Output that's lost isn't a pass.
 if [ -c /dev/full ]; then
   expect_exit 2 sh -c '"$PROGRAM" works > /dev/full'
