@@ -2,6 +2,7 @@
 import cli
 import io
 import system
+import ./copies { reveals_a_doubled_card }
 import ./display
 import ./script
 import ./splitting { plain_text }
@@ -94,6 +95,9 @@ fn check(trick: Trick) -> u8 {
 
   // A trick never passes if the spectator could make it go wrong.
   claim if succeeds and result == 0 { cannot_go_wrong(trick) }
+
+  // Nor does it pass in silence if a reveal could have matched another copy of its card.
+  claim if succeeds and result == 0 { (Log.line called) == reveals_a_doubled_card(trick) }
 
   // Just one way is shown: the likely one if they all work, and otherwise the first that fails.
   claim show.calls.size == if is_too_many { 0 } else { 1 }

@@ -157,6 +157,7 @@ pub type Model {
   shown: Text = "",
   error: Text? = none,
   reveals: Int = 0,
+  warnings: Map<Text, Text> = Map(),  // for each card that has one
   choices: List<Choice> = [],
   higher_picks: Int = 0,        // how many numbers the line that was just read left for other ways
   is_likely_way: Bool = false,  // whether a choice takes its number after `say`
@@ -249,6 +250,12 @@ fn Model.lift(edit self, word: Str, is_turnover: Bool) {
 
 fn Model.look(edit self, position: Int, code: Str, is_up: Bool?) {
   @reveals += 1
+  copies = @start.count(held => held.code == code)
+  if copies > 1 and not @warnings.has(code) {
+    @warnings[code] = "cardcheck: warning: line {@line_number}: {code} is in the deck "
+      + "{counted(copies, "time")}, and a reveal can't tell the copies apart\n"
+  }
+
   if position > @hand.size {
     return @fault("there's no position {position}, {@only_holds()}")
   }
@@ -439,5 +446,5 @@ pub fn outcome_of(source: [u8]) -> CommandResult {
     "Tried {counted(models.size, "way")} of choosing.\n"
   }
 
-  CommandResult { stdout: stdout + tried + verdict }
+  CommandResult { stdout: stdout + tried + verdict, stderr: model.warnings.values().join("") }
 }
