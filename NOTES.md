@@ -29,6 +29,7 @@
    lowest if it has none.
 8. Adding `say` never makes a trick pass that fails without it. It changes neither the ways that are
    tried nor their order.
+9. A trick never passes without a warning if a reveal names a card that's in the deck more than once.
 
 ## Other rules
 
@@ -37,7 +38,6 @@
 - Only the first fault is reported. Errors go to standard error, and no deck is printed for the step
   that fails.
 - A script with no deck fails. One with no reveal passes, and says that there was none to check.
-- The starting deck may hold the same card twice.
 - A cut may take the whole deck, which changes nothing. The number 0 is malformed wherever it stands.
 - A range may reach past the deck's size. Only a count or a position has to be within the deck.
 - A name may be any word but the five that sums and reveals use, even `cut`, `say` or `AS`.
@@ -52,7 +52,6 @@
 - If LOW and HIGH both have a fault, LOW's is reported.
 - Once 1,000,000 ways have worked, the next isn't tried. So the exit code is 2 even if it would fail.
 - Positions count from the top of the deck as it's lying now, whichever way the cards face.
-- All jokers count as the same card.
 - A line, and so a comment, ends with LF, CR LF, CR or any other of Unicode's line breaks: a vertical
   tab, a form feed, U+0085, U+2028 or U+2029. Each counts in the line numbers.
 - A byte-order mark is ignored wherever it is, and a comment needn't be UTF-8.

@@ -1,4 +1,5 @@
 // What the magician sees: the deck after each step, and why a trick fails.
+import ./copies { Doubled }
 import ./deck { Deck, Placed }
 import ./trick { Fault, Line, Trick, cards_after }
 
@@ -65,6 +66,11 @@ fn success(trick: Trick) -> Text {
   }
 
   "The trick works: {reveals.with_noun("reveal", "reveals")} checked.\n"
+}
+
+pub fn warning(doubled: Doubled) -> Text {
+  "line {doubled.line_number}: {doubled.card.code()} is in the deck "
+    + "{doubled.count.with_commas()} times, and a reveal can't tell the copies apart"
 }
 
 pub fn explain(fault: Fault, deck_size: Size) -> Text {

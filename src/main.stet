@@ -2,7 +2,7 @@
 import cli
 import io
 import system
-import ./copies { reveals_a_doubled_card }
+import ./copies { Doubled, copies_of, doubled_cards, reveals_a_doubled_card }
 import ./display
 import ./script
 import ./splitting { plain_text }
@@ -156,7 +156,23 @@ fn show(trick: Trick, begun: [Int], picking: Picking, ways_tried: Int?) -> u8 {
     result == 0 and io.write_stdout.calls.size == trick.lines.size + 2 and report never called
   }
 
-  // Any other is shown up to its first fault, which is reported at that step's line.
+  // Then each doubled card that it reveals gets a warning. No other way has any.
+  claim if succeeds and result == 0 { (Log.line called) == reveals_a_doubled_card(trick) }
+  claim if succeeds and result == 0 {
+    every line in trick.lines {
+      if line.step is :show(wanted) and copies_of(trick, wanted.card) > 1 {
+        any warn(doubled) returned _ { doubled.card == wanted.card }
+      }
+    }
+  }
+
+  claim before warn(doubled) {
+    way.size == trick.lines.size
+      and io.write_stdout.calls.size == trick.lines.size + 2
+      and copies.is_true_of(doubled, trick)
+  }
+
+  // A way that fails is shown up to its first fault, which is reported at that step's line.
   claim if succeeds and way.size != trick.lines.size { result == 1 and reject called }
 
   claim before display.explain(fault, deck_size) {
@@ -187,11 +203,17 @@ fn show(trick: Trick, begun: [Int], picking: Picking, ways_tried: Int?) -> u8 {
   }
 
   io.write_stdout(display.verdict(trick, ways_tried))
+  for doubled in doubled_cards(trick) { warn(doubled) }
   0
 }
 
 // The first write is the starting deck.
 spec fn steps_shown() -> Int { io.write_stdout.calls.size - 1 }
+
+// A warning that can't be written is lost, and the trick still passes.
+fn warn(doubled: Doubled) {
+  Log.line("cardcheck: warning: {system.unquoted_line(display.warning(doubled))}")
+}
 
 fn reject(line_number: Int, reason: Str) -> u8 { report(1, "line {line_number}: {reason}") }
 

@@ -22,6 +22,11 @@ awk 'BEGIN {
 }' > large
 expect_verdict large 'The trick works: 2 reveals checked.'
 
+# Only the joker is there just once.
+echo 'reveal bottom AH' >> large
+"$PROGRAM" large > /dev/null 2> err
+[ "$(cat err)" = "cardcheck: warning: line 20006: AH is in the deck 20,000 times, and a reveal can't tell the copies apart" ]
+
 # Exactly a million ways, of a ten-step trick on 52 cards.
 cat > million <<'END'
 deck AH..KH AC..KC KD..AD KS..AS
