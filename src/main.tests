@@ -530,3 +530,28 @@ test "there's no warning if the trick fails, or if no reveal names the doubled c
       == "cardcheck: line 3: can't lift 3 cards, since the deck holds only 2 cards\n"
   })
 }
+
+test "a run with a mark on each end is told to take one" with scenarios {
+  advice = "a run takes one mark, as in ^AS..3S or [AS..3S]"
+  with_tool(() => {
+    expect run_command("-", input: "deck ^AS..^3S\n") == CommandResult {
+      exit_code: 1,
+      stderr: "cardcheck: line 1: {advice}, but found `^AS..^3S`\n",
+    }
+
+    expect run_command("-", input: "deck ^AH..3H\ndeck [AS]..[3S]\nreveal top AH\n")
+      == CommandResult {
+        exit_code: 1,
+        stderr: "cardcheck: line 2: {advice}, but found `[AS]..[3S]`\n",
+      }
+  })
+}
+
+test "a run with one mark and two suits is told to keep to one suit" with scenarios {
+  with_tool(() => {
+    expect run_command("-", input: "deck ^AS..3H\n") == CommandResult {
+      exit_code: 1,
+      stderr: "cardcheck: line 1: expected a run within one suit, such as AH..KH, but found `^AS..3H`\n",
+    }
+  })
+}

@@ -28,9 +28,16 @@ test "a run counts up or down, and one mark covers all of it" {
 }
 
 test "a run stays within one suit" {
-  word = each("AH..KS", "JK..JK", "AH..", "..KH", "A..KH", "AH..5H..KH", "AH..^KH")
+  word = each("AH..KS", "JK..JK", "AH..", "..KH", "A..KH", "AH..5H..KH", "^AS..3H", "[..]")
   expect reason_for("deck {word}")
     == "expected a run within one suit, such as AH..KH, but found `{word}`"
+}
+
+test "a run takes one mark, whatever else is wrong with it" {
+  word =
+    each("AH..^KH", "^^AS..3S", "^[AS..3S]", "[^AS..3S]", "[AS..3S", "AS..3S]", "^AS..^3H", "..^")
+  expect reason_for("deck {word}")
+    == "a run takes one mark, as in ^AS..3S or [AS..3S], but found `{word}`"
 }
 
 test "each kind of step, in either case" {
