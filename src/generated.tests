@@ -279,6 +279,33 @@ test "a malformed line fails at its line, wherever it is" (plan: Plan, place: u1
   })
 }
 
+table Mark | text: Str {
+  caret    | "^"
+  open     | "["
+  close    | "]"
+}
+
+test "a run is blamed on its suit only if its suit is at fault, wherever its marks are" (
+  from: RankAt,
+  to: RankAt,
+  suit: SuitAt,
+  is_up: Bool?,
+  marks: List<(u8, Mark)>,
+) with scenarios {
+  first = ranks[from] + suits[suit]
+  scenarios.run(main.main, autostart: false, () => {
+    for last in suits {
+      var word = written("{first}..{ranks[to]}{last}", is_up)
+      for (place, mark) in marks.first_items(4) {
+        word.insert(Int(place) % (word.size + 1), mark.text)
+        outcome = run_command("-", input: "deck {word}")
+        if last == suits[suit] { expect not outcome.stderr.contains("one suit") }
+        expect outcome == outcome_of("deck {word}")
+      }
+    }
+  })
+}
+
 // A trick that works, and has every part of the notation.
 const whole =
   "deck AS ^10H\ndeck [JK] 2C..5C # x\ncut 2\r\nreveal top JK\nturnover all\nreveal bottom ^JK\n"

@@ -141,8 +141,16 @@ fn one_card(word: Str) -> Meaning {
 
 fn card_or_run(word: Str) -> Meaning {
   if not word.contains("..") { return one_card(word) }
-  dictionary.get(word.upper_ascii())
-    else malformed("expected a run within one suit, such as AH..KH, but found `{word}`")
+  if dictionary.get(word.upper_ascii()) is some(run) { return run }
+
+  marks = word.bytes.filter(byte => byte is '^' | '[' | ']')
+  has_one_mark = (marks == "^".bytes and word.starts_with("^"))
+    or (marks == "[]".bytes and word.starts_with("[") and word.ends_with("]"))
+  if not marks.is_empty() and not has_one_mark {
+    malformed("a run takes one mark, as in ^AS..3S or [AS..3S], but found `{word}`")
+  }
+
+  malformed("expected a run within one suit, such as AH..KH, but found `{word}`")
 }
 
 data Choice { name: Text, number: Int, line_number: Int }
