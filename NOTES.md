@@ -38,6 +38,8 @@
 - Only the first fault is reported. Errors go to standard error, and no deck is printed for the step
   that fails.
 - A script with no deck fails. One with no reveal passes, and says that there was none to check.
+- A word in a `deck` line that has `..`, and any `^`, `[` or `]` besides one mark on the whole run, is
+  told that a run takes one mark, whatever else is wrong with that word.
 - A cut may take the whole deck, which changes nothing. The number 0 is malformed wherever it stands.
 - A range may reach past the deck's size. Only a count or a position has to be within the deck.
 - A name may be any word but the five that sums and reveals use, even `cut`, `say` or `AS`.

@@ -25,6 +25,7 @@ type Operand { word: Str, expected: Str }
 fn Operand.mismatch(self) -> Text { "expected {@expected}, but found `{@word}`" }
 
 const signs = ascii_set("+-")
+const marks = ascii_set("^[]")
 
 // Reads a whole script, or fails at its first malformed line.
 pub fn parse(source: [u8]) -> Trick { parse_lines(plain_text(source).lines()) }
@@ -150,6 +151,10 @@ fn parse_cards(word: Str) -> (List<Card>, Facing?) {
       and Card.from_code(to) is some(last)
       and run(first, last) is some(cards) {
     return (cards, facing)
+  }
+
+  if codes.bytes.find_in(marks) is not none {
+    refuse("a run takes one mark, as in ^AS..3S or [AS..3S], but found `{word}`")
   }
 
   refuse("expected a run within one suit, such as AH..KH, but found `{word}`")
