@@ -45,7 +45,8 @@ test "each fault is explained" {
   expect explain(:nothing_to_choose(4, 3), 52) == "there's nothing to choose, since 4 is above 3"
   expect explain(:nothing_to_choose(1, 0), 1)
     == "there's nothing to choose, since the range's end comes to 0"
-  expect explain(:outside_range(3, 6, 52), 52) == "can't say 3, since the range is 6..52"
+  expect explain(:outside_range(3, 6, 52), 52)
+    == "every way works, but you can't say 3, since the range is 6..52"
   expect explain(:packet_too_large(53), 52)
     == "can't lift 53 cards, since the deck holds only 52 cards"
   expect explain(:past_the_bottom(2), 1)

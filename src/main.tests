@@ -430,7 +430,23 @@ test "a number after `say` that can't be picked fails at its line" with scenario
     expect run_command("-", input: source) == CommandResult {
       exit_code: 1,
       stdout: three_cards_shown + "line 2: choose a 1..2 say 2 (a = 2)\n  1 | [AS]  [2S]  ^QH\n\n",
-      stderr: "cardcheck: line 3: can't say 2, since the range is 3..3, when a = 2\n",
+      stderr: "cardcheck: line 3: every way works, but you can't say 2, since the range is 3..3, "
+        + "when a = 2\n",
+    }
+  })
+}
+
+test "a number after `say` that can't be picked doesn't read as if the trick had failed"
+    with scenarios {
+  source = "deck AS 2S 3S\nchoose a 1..all\nchoose b 1..a say 2\nreveal top AS\n"
+  with_tool(() => {
+    expect run_command("-", input: source) == CommandResult {
+      exit_code: 1,
+      stdout: legend
+        + "start: 3 cards\n  1 | [AS]  [2S]  [3S]\n\n"
+        + "line 2: choose a 1..all (a = 1)\n  1 | [AS]  [2S]  [3S]\n\n",
+      stderr: "cardcheck: line 3: every way works, but you can't say 2, since the range is 1..1, "
+        + "when a = 1\n",
     }
   })
 }
