@@ -74,6 +74,9 @@ pub fn warning(doubled: Doubled) -> Text {
 }
 
 pub fn explain(fault: Fault, deck_size: Size) -> Text {
+  // Only a `say` number can be at fault in a trick that works.
+  claim result.starts_with("every way works") == (fault is :outside_range(_, _, _))
+
   holds = "the deck holds only {deck_size.with_noun("card", "cards")}"
   match fault {
     :no_card(facing) => "the deck has no face-{facing.name} card"

@@ -384,6 +384,8 @@ test "`say` hides no failure, and changes no verdict's lines" with scenarios {
         source = template.replace("<a>", first).replace("<b>", second)
         outcome = run_command("-", input: source)
         expect outcome == outcome_of(source)
+        expect outcome.stderr.contains("every way works")
+          == (plain.exit_code == 0 and outcome.exit_code != 0)
         if plain.exit_code != 0 {
           expect outcome.exit_code == plain.exit_code and outcome.stderr == plain.stderr
         } else if outcome.exit_code == 0 {

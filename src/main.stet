@@ -135,6 +135,7 @@ fn check(trick: Trick) -> u8 {
 // Prints the way that begins with these numbers and goes on by `picking`, and how it ends.
 fn show(trick: Trick, begun: [Int], picking: Picking, ways_tried: Int?) -> u8 {
   proved require can_happen(trick, begun)
+  proved require if picking == :likely { cannot_go_wrong(trick) }
   spec way = way_from(trick, begun, picking)
 
   // Whatever `say` has, the spectator really could pick the numbers that are shown.
@@ -185,6 +186,11 @@ fn show(trick: Trick, begun: [Int], picking: Picking, ways_tried: Int?) -> u8 {
   claim before reject(_, reason) {
     last display.explain returned words
       and reason.bytes == words.bytes + display.choices_named(trick, way)
+  }
+
+  // The error says that every way works if they all do, and never otherwise.
+  claim before reject(_, reason) {
+    reason.starts_with("every way works") == cannot_go_wrong(trick)
   }
 
   // Lost output never goes unnoticed.

@@ -324,7 +324,10 @@ fn Model.choose(edit self, name: Str, range: Str, last_words: [Text], skipped: I
 
   var number = low + skipped
   if number_said(last_words) is some(said) and @is_likely_way {
-    if said < low or said > high { @fault("can't say {said}, since the range is {low}..{high}") }
+    if said < low or said > high {
+      @fault("every way works, but you can't say {said}, since the range is {low}..{high}")
+    }
+
     number = said
   }
 
