@@ -2,13 +2,7 @@
 
 ## Open questions about the spec
 
-- **What if a `say` number is outside its range?** The ticket doesn't say. No spectator could pick it,
-  so showing it would break rule 7, and showing another would be a guess. It's taken to be an
-  impossible move under rule 5: the script fails at that line with exit code 1, though every way
-  works, and the error gives the range. Should it pass with a warning instead?
-- **Does a trick that fails use its `say` numbers?** The ticket says that the printed decks take them,
-  but rule 7 outranks it, and those decks might not show the fault. So the first way that fails is
-  printed, as it is without `say`, and a heading may read `choose a 1..all say 3 (a = 1)`.
+None.
 
 ## Rules that must always hold
 
@@ -30,6 +24,7 @@
 8. Adding `say` never makes a trick pass that fails without it. It changes neither the ways that are
    tried nor their order.
 9. A trick never passes without a warning if a reveal names a card that's in the deck more than once.
+10. An error says that every way works only if every way does.
 
 ## Other rules
 

@@ -85,7 +85,8 @@ pub fn explain(fault: Fault, deck_size: Size) -> Text {
     :nothing_to_choose(_, high) if high < 1 =>
       "there's nothing to choose, since the range's end comes to {high}"
     :nothing_to_choose(low, high) => "there's nothing to choose, since {low} is above {high}"
-    :outside_range(likely, low, high) => "can't say {likely}, since the range is {low}..{high}"
+    :outside_range(likely, low, high) =>
+      "every way works, but you can't say {likely}, since the range is {low}..{high}"
     :packet_too_large(count) => "can't lift {count} cards, since {holds}"
     :past_the_bottom(position) => "there's no position {position}, since {holds}"
     :wrong_card(position, expected, found) =>
