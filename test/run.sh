@@ -55,3 +55,12 @@ expect_text err 'no such file or folder'
 
 expect_exit 0 "$PROGRAM" --help
 expect_text out usage
+
+# Help that's lost gets the same error as a trick's output.
+if [ -c /dev/full ]; then
+  expect_exit 2 sh -c '"$PROGRAM" --help > /dev/full'
+  expect_text err 'cardcheck: the output is incomplete: "standard output": the disk is full'
+fi
+
+expect_exit 2 sh -c '"$PROGRAM" -h >&-'
+expect_text err 'cardcheck: the output is incomplete'
