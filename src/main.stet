@@ -61,6 +61,14 @@ fn main() -> u8 {
   claim every check returned exit_code { result == exit_code }
   claim never uses Stdout except [check, cli.read, cli.report]
 
+  // Whatever the command line asks for, output that's lost has its own exit codes.
+  claim if result == 0 { io.write_stdout returned _ }
+  claim if io.write_stdout failed _ { result is 2 | 141 }
+
+  // Nothing prints without checking the write, or ends the command ahead of that.
+  claim Console.line never called and Console.print never called
+  claim Exit.quit never called
+
   options = cli.read<Options>("cardcheck") catch e { return cli.report(e) }
   source = io.reader_or_stdin(options.file.path()).read_all() catch e { return report(2, "{e}") }
   trick = script.parse(source) catch e {
