@@ -57,9 +57,9 @@ fn main() -> u8 {
   }
 
   // Apart from --help, the command exits with 0 only if the check passed.
-  claim if result == 0 { check returned 0 or cli.read<Options> failed _ }
+  claim if result == 0 { check returned 0 or show_help returned 0 }
   claim every check returned exit_code { result == exit_code }
-  claim never uses Stdout except [check, cli.read, cli.report]
+  claim never uses Stdout except [check, show_help, cli.read, cli.report]
 
   // Whatever the command line asks for, output that's lost has its own exit codes.
   claim if result == 0 { io.write_stdout returned _ }
@@ -69,7 +69,10 @@ fn main() -> u8 {
   claim Console.line never called and Console.print never called
   claim Exit.quit never called
 
-  options = cli.read<Options>("cardcheck") catch e { return cli.report(e) }
+  options = cli.read<Options>("cardcheck", prints_help: false) catch e {
+    return if e.reason is :help { show_help(e.help) } else { cli.report(e) }
+  }
+
   source = io.reader_or_stdin(options.file.path()).read_all() catch e { return report(2, "{e}") }
   trick = script.parse(source) catch e {
     return match e {
@@ -78,10 +81,18 @@ fn main() -> u8 {
     }
   }
 
-  check(trick) catch e {
-    if e.reason is :closed { return closed_pipe_exit_code }
-    report(2, "the output is incomplete: {e}")
-  }
+  check(trick) catch e { report_lost_output(e) }
+}
+
+// std/cli could print the help itself, but the command would then exit with 101 if it was lost.
+fn show_help(lines: [LogLine]) -> u8 {
+  io.write_stdout(lines.map(line => "{line}\n").join("")) catch e { return report_lost_output(e) }
+  0
+}
+
+fn report_lost_output(error: io.Error) -> u8 {
+  if error.reason is :closed { return closed_pipe_exit_code }
+  report(2, "the output is incomplete: {error}")
 }
 
 fn check(trick: Trick) -> u8 {

@@ -139,9 +139,20 @@ test "the command line names the script" with scenarios {
   })
 }
 
-test "a reader that goes away ends the command with 141" with scenarios {
+test "the whole help is printed" with scenarios {
+  option = each("--help", "-h")
   with_tool(() => {
-    process = start_command("trick")
+    outcome = run_command(option)
+    expect outcome.exit_code == 0 and outcome.stderr == ""
+    expect outcome.stdout.starts_with("usage: cardcheck SCRIPT\nChecks a card trick, ")
+    expect outcome.stdout.ends_with("\n  -h, --help\n")
+  })
+}
+
+test "a reader that goes away ends the command with 141" with scenarios {
+  arguments = each("trick", "--help")
+  with_tool(() => {
+    process = start_command(arguments)
     process.close_output()
     expect process.wait_for_exit(1m) == 141
   })
