@@ -27,6 +27,12 @@ test "a run counts up or down, and one mark covers all of it" {
     == parse("deck 9H 10H JH QH ^3C ^2C ^AC KD").start.cards
 }
 
+test "the ace is low, even at the end of a run" {
+  expect parse("deck 10S..AS").start.cards
+    == parse("deck 10S 9S 8S 7S 6S 5S 4S 3S 2S AS").start.cards
+  expect parse("deck 10S..KS AS").start.cards == parse("deck 10S JS QS KS AS").start.cards
+}
+
 test "a run stays within one suit" {
   word = each("AH..KS", "JK..JK", "AH..", "..KH", "A..KH", "AH..5H..KH", "^AS..3H", "[..]")
   expect reason_for("deck {word}")
