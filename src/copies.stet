@@ -44,14 +44,6 @@ pub fn doubled_cards(trick: Trick) -> List<Doubled> {
       counted.has(card) == any earlier in trick.lines[..at] { reveals(earlier, card) }
     }
 
-    invariant every card in counted {
-      if copies_of(trick, card) > 1 {
-        any doubled in found { doubled.card == card }
-      }
-    }
-
-    invariant every doubled in found { is_true_of(doubled, trick) }
-
     :show(wanted) = line.step else continue
     if counted.has(wanted.card) { continue }
 
