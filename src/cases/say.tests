@@ -92,24 +92,17 @@ test "a trick that fails shows its first failure, whatever `say` has" {
   }
 }
 
-test "a number after `say` that can't be picked fails at its line" {
-  source = three_cards + "choose a 1..2 say 2\nchoose b a+1..all say 2\ncut b"
-  expect run_script(source) == CommandResult {
-    exit_code: 1,
-    stdout: three_cards_shown + "line 2: choose a 1..2 say 2 (a = 2)\n  1 | [AS]  [2S]  ^QH\n\n",
-    stderr: "cardcheck: line 3: every way works, but you can't say 2, since the range is 3..3, "
-      + "when a = 2\n",
-  }
-}
-
-test "a number after `say` that can't be picked doesn't read as if the trick had failed" {
-  source = "deck AS 2S 3S\nchoose a 1..all\nchoose b 1..a say 2\nreveal top AS\n"
-  expect run_script(source) == CommandResult {
+test "a `say` below or above its range fails at its line, and says that every way works" {
+  (first_choice, rest, a, range) = each(
+    ("choose a 1..2 say 2", "choose b a+1..all say 2\ncut b", 2, "3..3"),
+    ("choose a 1..all", "choose b 1..a say 2\nreveal top AS", 1, "1..1"),
+  )
+  expect run_script("deck AS 2S 3S\n{first_choice}\n{rest}\n") == CommandResult {
     exit_code: 1,
     stdout: legend
       + "start: 3 cards\n  1 | [AS]  [2S]  [3S]\n\n"
-      + "line 2: choose a 1..all (a = 1)\n  1 | [AS]  [2S]  [3S]\n\n",
-    stderr: "cardcheck: line 3: every way works, but you can't say 2, since the range is 1..1, "
-      + "when a = 1\n",
+      + "line 2: {first_choice} (a = {a})\n  1 | [AS]  [2S]  [3S]\n\n",
+    stderr: "cardcheck: line 3: every way works, but you can't say 2, since the range is {range}, "
+      + "when a = {a}\n",
   }
 }
