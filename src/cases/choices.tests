@@ -93,6 +93,17 @@ test "a sum that comes to 0 in the last way fails there" {
   }
 }
 
+test "a range may reach past the deck, but a position may not" {
+  expect run_script("deck AS 2S\nchoose a 3..4\nreveal a AS\n") == CommandResult {
+    exit_code: 1,
+    stdout: legend
+      + "start: 2 cards\n  1 | [AS]  [2S]\n\n"
+      + "line 2: choose a 3..4 (a = 3)\n  1 | [AS]  [2S]\n\n",
+    stderr: "cardcheck: line 3: there's no position 3, since the deck holds only 2 cards, "
+      + "when a = 3\n",
+  }
+}
+
 test "a choice with nothing to pick fails" {
   source = """
     deck AS 2S 3S

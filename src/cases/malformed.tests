@@ -8,8 +8,8 @@ fn refusal(message: Str) -> CommandResult {
   CommandResult { exit_code: 1, stderr: "cardcheck: {message}\n" }
 }
 
-test "an empty script doesn't pass" {
-  expect run_script("")
+test "a script with no deck doesn't pass" {
+  expect run_script(each("", "# deck AS 2S\n\n"))
     == refusal("the script has no deck. Begin it with a line such as `deck AS 2H 3C`")
 }
 
@@ -42,6 +42,11 @@ const retype = "Retype the line, since it has a character that isn't in the nota
 test "a malformed line fails before any step, and can't control the terminal" {
   expect run_script(three_cards + "cut 1\ncut \u{1B}[2J")
     == refusal("line 3: expected a number of cards, but found `\\x1b[2J`. {retype} (U+001B)")
+}
+
+test "a malformed line is reported ahead of an earlier wrong reveal" {
+  expect run_script("deck AS 2S\nreveal top 2S\ncut 1\u{200B}\n")
+    == refusal("line 3: expected a number of cards, but found `1\u{200B}`. {retype} (U+200B)")
 }
 
 test "an error says so if a line only looks right" {

@@ -92,6 +92,19 @@ test "a trick that fails shows its first failure, whatever `say` has" {
   }
 }
 
+test "a trick fails even if its likely way works" {
+  expect run_script("deck AS 2S 3S\nchoose a 1..all say 3\ncut a\nreveal top AS\n")
+    == CommandResult {
+      exit_code: 1,
+      stdout: legend
+        + "start: 3 cards\n  1 | [AS]  [2S]  [3S]\n\n"
+        + "line 2: choose a 1..all say 3 (a = 1)\n  1 | [AS]  [2S]  [3S]\n\n"
+        + "line 3: cut a (a = 1)\n  1 | [2S]  [3S]  [AS]\n\n",
+      stderr: "cardcheck: line 4: expected the ace of spades (AS) at position 1, "
+        + "but found the two of spades (2S), when a = 1\n",
+    }
+}
+
 test "a `say` below or above its range fails at its line, and says that every way works" {
   (first_choice, rest, a, range) = each(
     ("choose a 1..2 say 2", "choose b a+1..all say 2\ncut b", 2, "3..3"),
