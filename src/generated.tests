@@ -3,6 +3,11 @@ import server/scenarios { run_command }
 import ./main
 import ./model { Model, outcome_of, ranks, suits, written }
 
+with scenarios
+
+// These tests run the command many times, so each sets up its simulated machine just once.
+fn with_tool(scene: fn()) { scenarios.run(main.main, autostart: false, scene) }
+
 fn expect_agreement(source: [u8]) { expect run_command("-", input: source) == outcome_of(source) }
 
 type RankAt = Int where 0 <= it < 13
@@ -185,18 +190,17 @@ fn Plan.lines(self) -> List<Text> {
   draft.lines
 }
 
-test "the command does what a hand would" (plan: Plan, has_byte_order_mark: Bool) with scenarios {
+test "the command does what a hand would" (plan: Plan, has_byte_order_mark: Bool) {
   source = (if has_byte_order_mark { "\u{FEFF}" } else { "" }) + plan.lines().join("")
   expect outcome_of(source).stdout != ""
-  scenarios.run(main.main, autostart: false, () => expect_agreement(source))
+  with_tool(() => expect_agreement(source))
 }
 
-test "byte-order marks change nothing, wherever they are" (plan: Plan, places: List<u16>)
-    with scenarios {
+test "byte-order marks change nothing, wherever they are" (plan: Plan, places: List<u16>) {
   source = plan.lines().join("")
   var pieces = source.char_list().map(char => "{char}")
   for place in places { pieces.insert(Int(place) % (pieces.size + 1), "\u{FEFF}") }
-  scenarios.run(main.main, autostart: false, () => {
+  with_tool(() => {
     expect run_command("-", input: pieces.join("")) == run_command("-", input: source)
   })
 }
@@ -263,11 +267,10 @@ const malformed_lines: List<Text> = [
   "reveal 1 #AS",
 ]
 
-test "a malformed line fails at its line, wherever it is" (plan: Plan, place: u16, style: Style)
-    with scenarios {
+test "a malformed line fails at its line, wherever it is" (plan: Plan, place: u16, style: Style) {
   lines = plan.lines()
   at = Int(place) % (lines.size + 1)
-  scenarios.run(main.main, autostart: false, () => {
+  with_tool(() => {
     for line in malformed_lines {
       // The space keeps a CR from joining with the LF of an empty line after it.
       source = (lines[..at] + [style.typed(line)] + lines[at..]).join(" ")
@@ -291,9 +294,9 @@ test "a run is blamed on its suit only if its suit is at fault, wherever its mar
   suit: SuitAt,
   is_up: Bool?,
   marks: List<(u8, Mark)>,
-) with scenarios {
+) {
   first = ranks[from] + suits[suit]
-  scenarios.run(main.main, autostart: false, () => {
+  with_tool(() => {
     for last in suits {
       var word = written("{first}..{ranks[to]}{last}", is_up)
       for (place, mark) in marks.first_items(4) {
@@ -306,36 +309,19 @@ test "a run is blamed on its suit only if its suit is at fault, wherever its mar
   })
 }
 
-// A trick that works, and has every part of the notation.
-const whole =
-  "deck AS ^10H\ndeck [JK] 2C..5C # x\ncut 2\r\nreveal top JK\nturnover all\nreveal bottom ^JK\n"
+// Whether a character is neither plain ASCII that can be seen, nor one that a script may ignore.
+fn is_stray(char: Char) -> Bool { not (char is '!'..='~' | '\u{FEFF}' or char.is_space()) }
 
-// `whole`, with up to `count` of its bytes replaced.
-fn damaged(at: Int, count: Int, new_bytes: [u8]) -> List<u8> {
-  concat([whole.bytes[..at], new_bytes, whole.bytes[min(at + count, whole.size)..]])
-}
-
-test "any one slip of the keyboard gets the model's answer" with scenarios {
-  expect outcome_of(whole).exit_code == 0
-  key = each("", " ", "\n", "#", "0", "1", "S", ".", "^", "]", "\u{FEFF}")
-  scenarios.run(main.main, autostart: false, () => {
-    for at in 0..whole.size {
-      for count in 0..=1 { expect_agreement(damaged(at, count, key)) }
-    }
-  })
-}
-
-// A trick that works in each of its six ways.
-const whole_with_choices = "deck QH AS..3S\nchoose a 1..all-1\nturnover a\nchoose B a+1..4\nturnover b\nreveal firstdown QH\n"
-
-test "any one slip in a trick with choices gets the model's answer" with scenarios {
-  source = whole_with_choices
-  expect outcome_of(source).stdout.contains("Tried 6 ways")
-  key = each("", " ", "\n", "#", "0", "1", "2", "a", "b", ".", "+", "-", "^")
-  scenarios.run(main.main, autostart: false, () => {
-    for at in 0..source.size {
-      for count in 0..=1 {
-        expect_agreement("{source[..at]}{key}{source[at + count..]}")
+test "an error points out any stray character, wherever it is in a line" (drawn: Char) {
+  line = each("deck AS ^10H", "cut 1 ", "turnover all", "reveal top [AS]", "")
+  with_tool(() => {
+    // After the drawn one come a zero-width space and the Cyrillic letter that looks like an A.
+    for char in [drawn, '\u{200B}', '\u{410}'].filter(is_stray) {
+      clue = if char is '\u{0}' | '\u{FFFD}' { "UTF-8" } else { Int(char).hex(4).upper_ascii() }
+      for at in 0..=line.size {
+        outcome = run_command("-", input: "deck AS # é\n{line[..at]}{char}{line[at..]}")
+        expect outcome.exit_code == 1 and outcome.stderr.starts_with("cardcheck: line 2: ")
+        expect outcome.stderr.contains(clue)
       }
     }
   })
@@ -343,9 +329,9 @@ test "any one slip in a trick with choices gets the model's answer" with scenari
 
 // Random tricks mostly fail in their first way. These all get further, and their ranges depend on
 // the earlier choices and on how the deck lies.
-test "tricks with three choices get the model's answer" with scenarios {
+test "tricks with three choices get the model's answer" {
   second = each("1..2", "a..all", "a+1..all", "firstup..a", "all-a..all", "1..firstup")
-  scenarios.run(main.main, autostart: false, () => {
+  with_tool(() => {
     for third in ["1..1", "b..all", "a..b", "1..a+b", "firstdown..all"] {
       for last in ["", "cut c", "cut a+b-c", "reveal c AS", "reveal firstup AS", "reveal b [AS]"] {
         expect_agreement(
@@ -357,24 +343,11 @@ test "tricks with three choices get the model's answer" with scenarios {
   })
 }
 
-test "any one slip in a trick with `say` gets the model's answer" with scenarios {
-  source = "deck AS..4S\nchoose a 1..3 say 2\ncut a\nchoose b a+1..4 SAY 4\nturnover b\n"
-  expect outcome_of(source).stdout.contains("Tried 6 ways")
-  key = each("", " ", "\n", "#", "0", "1", "3", "a", "+")
-  scenarios.run(main.main, autostart: false, () => {
-    for at in 0..source.size {
-      for count in 0..=1 {
-        expect_agreement("{source[..at]}{key}{source[at + count..]}")
-      }
-    }
-  })
-}
-
 // The numbers fall below, within and above ranges that depend on an earlier choice.
-test "`say` hides no failure, and changes no verdict's lines" with scenarios {
+test "`say` hides no failure, and changes no verdict's lines" {
   range = each("1..a", "a+1..all", "firstdown..all", "a..2")
   last = each("cut b-a", "reveal firstdown QH")
-  scenarios.run(main.main, autostart: false, () => {
+  with_tool(() => {
     template =
       "deck QH AS..3S\nchoose a 1..3<a>\nturnover a\nchoose b {range}<b>\nturnover b\n{last}"
     plain = run_command("-", input: template.replace("<a>", "").replace("<b>", ""))
@@ -396,33 +369,56 @@ test "`say` hides no failure, and changes no verdict's lines" with scenarios {
   })
 }
 
-// Whether a character is neither plain ASCII that can be seen, nor one that a script may ignore.
-fn is_stray(char: Char) -> Bool { not (char is '!'..='~' | '\u{FEFF}' or char.is_space()) }
+// A trick that works, with both moves, marks, a run and a comment. It has no choice, sum or `say`.
+const plain_trick =
+  "deck AS ^10H\ndeck [JK] 2C..5C # x\ncut 2\r\nreveal top JK\nturnover all\nreveal bottom ^JK\n"
 
-test "an error points out any stray character, wherever it is in a line" (drawn: Char)
-    with scenarios {
-  line = each("deck AS ^10H", "cut 1 ", "turnover all", "reveal top [AS]", "")
-  scenarios.run(main.main, autostart: false, () => {
-    // After the drawn one come a zero-width space and the Cyrillic letter that looks like an A.
-    for char in [drawn, '\u{200B}', '\u{410}'].filter(is_stray) {
-      clue = if char is '\u{0}' | '\u{FFFD}' { "UTF-8" } else { Int(char).hex(4).upper_ascii() }
-      for at in 0..=line.size {
-        outcome = run_command("-", input: "deck AS # é\n{line[..at]}{char}{line[at..]}")
-        expect outcome.exit_code == 1 and outcome.stderr.starts_with("cardcheck: line 2: ")
-        expect outcome.stderr.contains(clue)
-      }
+// `source`, with up to `count` of its bytes replaced.
+fn damaged(source: [u8], at: Int, count: Int, new_bytes: [u8]) -> List<u8> {
+  concat([source[..at], new_bytes, source[min(at + count, source.size)..]])
+}
+
+// Types `key` before each byte of `source` in turn, and then in its place.
+fn expect_agreement_after_each_slip(source: [u8], key: Str) {
+  with_tool(() => {
+    for at in 0..source.size {
+      for count in 0..=1 { expect_agreement(damaged(source, at, count, key)) }
     }
   })
 }
 
-test "a script that's cut short gets the model's answer" with scenarios {
-  scenarios.run(main.main, autostart: false, () => {
-    for size in 0..whole.size { expect_agreement(whole.bytes[..size]) }
+test "any one slip of the keyboard gets the model's answer" {
+  expect outcome_of(plain_trick).exit_code == 0
+  key = each("", " ", "\n", "#", "0", "1", "S", ".", "^", "]", "\u{FEFF}")
+  expect_agreement_after_each_slip(plain_trick, key)
+}
+
+test "any one slip in a trick with choices gets the model's answer" {
+  source = "deck QH AS..3S\nchoose a 1..all-1\nturnover a\nchoose B a+1..4\nturnover b\n"
+    + "reveal firstdown QH\n"
+  expect outcome_of(source).stdout.contains("Tried 6 ways")
+  key = each("", " ", "\n", "#", "0", "1", "2", "a", "b", ".", "+", "-", "^")
+  expect_agreement_after_each_slip(source, key)
+}
+
+test "any one slip in a trick with `say` gets the model's answer" {
+  source = "deck AS..4S\nchoose a 1..3 say 2\ncut a\nchoose b a+1..4 SAY 4\nturnover b\n"
+  expect outcome_of(source).stdout.contains("Tried 6 ways")
+  key = each("", " ", "\n", "#", "0", "1", "3", "a", "+")
+  expect_agreement_after_each_slip(source, key)
+}
+
+test "a script that's cut short gets the model's answer" {
+  with_tool(() => {
+    for size in 0..plain_trick.size { expect_agreement(plain_trick.bytes[..size]) }
   })
 }
 
-test "any bytes in a script get the model's answer" (position: u16, count: u8, new_bytes: List<u8>)
-    with scenarios {
-  source = damaged(Int(position) % whole.size, count, new_bytes)
-  scenarios.run(main.main, autostart: false, () => expect_agreement(source))
+test "any bytes in a script get the model's answer" (
+  position: u16,
+  count: u8,
+  new_bytes: List<u8>,
+) {
+  source = damaged(plain_trick, Int(position) % plain_trick.size, count, new_bytes)
+  with_tool(() => expect_agreement(source))
 }

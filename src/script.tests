@@ -149,6 +149,29 @@ test "a bad range is refused" {
     == "9223372036854775808 is too large to work with"
 }
 
+test "a choice may end with `say`, in either case, and a number" {
+  expect steps_of("deck AS 2S\nchoose a 1..all {each("say 2", "SAY 2", "Say 002 # or so")}")
+    == [:choose(Sum.of(1), Sum.of(2), 2)]
+}
+
+test "the number after `say` is digits alone, from 1 up" {
+  word = each("a", "all", "top", "firstdown", "say", "1+1", "+1", "-1", "1.5", "1..2", "1,000")
+  expect reason_for("choose a 1..2 say {word}")
+    == "expected digits alone after `say`, but found `{word}`"
+  expect reason_for("choose a 1..2 say 0") == "cards are counted from 1, so 0 is too small"
+  expect reason_for("choose a 1..2 say 9223372036854775807") == "accepted"
+  expect reason_for("choose a 1..2 say 9223372036854775808")
+    == "9223372036854775808 is too large to work with"
+}
+
+test "nothing else may follow a range, and no other step has `say`" {
+  expect reason_for("choose a 1..2 {each("say", "say #1", "say 1 2", "say 1 say 1")}")
+    == "`say` takes one number, as in `choose a 1..all say 3`"
+  expect reason_for("choose {each("a 1..2 1", "a 1..2 says 1", "a 1..2 say1", "a say 1")}")
+    == "a choice takes a name and a range, as in `choose a 1..all`"
+  expect reason_for("cut 1 say 1") == "a cut takes one number, as in `cut 3`"
+}
+
 test "a bad number is refused" {
   word = each("-1", "+1", "1.5", "1+", "2--1", "2*1", "top+1", "bottom-1", "1..2")
   expect reason_for("cut {word}") == "expected a number of cards, but found `{word}`"
@@ -179,27 +202,4 @@ test "a damaged script is read or refused, with no panic or hang" (position: u16
   tasks.isolated(limits: tasks.Limits { cpu: :total(1s), memory: 1 << 28 }, () => {
     _ = parse(source) catch _ {}
   })
-}
-
-test "a choice may end with `say`, in either case, and a number" {
-  expect steps_of("deck AS 2S\nchoose a 1..all {each("say 2", "SAY 2", "Say 002 # or so")}")
-    == [:choose(Sum.of(1), Sum.of(2), 2)]
-}
-
-test "the number after `say` is digits alone, from 1 up" {
-  word = each("a", "all", "top", "firstdown", "say", "1+1", "+1", "-1", "1.5", "1..2", "1,000")
-  expect reason_for("choose a 1..2 say {word}")
-    == "expected digits alone after `say`, but found `{word}`"
-  expect reason_for("choose a 1..2 say 0") == "cards are counted from 1, so 0 is too small"
-  expect reason_for("choose a 1..2 say 9223372036854775807") == "accepted"
-  expect reason_for("choose a 1..2 say 9223372036854775808")
-    == "9223372036854775808 is too large to work with"
-}
-
-test "nothing else may follow a range, and no other step has `say`" {
-  expect reason_for("choose a 1..2 {each("say", "say #1", "say 1 2", "say 1 say 1")}")
-    == "`say` takes one number, as in `choose a 1..all say 3`"
-  expect reason_for("choose {each("a 1..2 1", "a 1..2 says 1", "a 1..2 say1", "a say 1")}")
-    == "a choice takes a name and a range, as in `choose a 1..all`"
-  expect reason_for("cut 1 say 1") == "a cut takes one number, as in `cut 3`"
 }
