@@ -11,12 +11,12 @@ pub spec fn copies_of(trick: Trick, card: Card) -> Int {
 }
 
 pub spec fn reveals(line: Line, card: Card) -> Bool {
-  line.step is :show(wanted) and wanted.card == card
+  line.step is :reveal(wanted) and wanted.card == card
 }
 
 pub spec fn reveals_a_doubled_card(trick: Trick) -> Bool {
   any line in trick.lines {
-    line.step is :show(wanted) and copies_of(trick, wanted.card) > 1
+    line.step is :reveal(wanted) and copies_of(trick, wanted.card) > 1
   }
 }
 
@@ -30,7 +30,7 @@ pub spec fn is_true_of(doubled: Doubled, trick: Trick) -> Bool {
 // Each card that a reveal names and that the deck holds more than once, in line order.
 pub fn doubled_cards(trick: Trick) -> List<Doubled> {
   claim every line in trick.lines {
-    if line.step is :show(wanted) and copies_of(trick, wanted.card) > 1 {
+    if line.step is :reveal(wanted) and copies_of(trick, wanted.card) > 1 {
       any doubled in result { doubled.card == wanted.card }
     }
   }
@@ -44,7 +44,7 @@ pub fn doubled_cards(trick: Trick) -> List<Doubled> {
       counted.has(card) == any earlier in trick.lines[..at] { reveals(earlier, card) }
     }
 
-    :show(wanted) = line.step else continue
+    :reveal(wanted) = line.step else continue
     if counted.has(wanted.card) { continue }
 
     counted.add(wanted.card)

@@ -60,7 +60,7 @@ pub fn verdict(trick: Trick, ways_tried: Int?) -> Text {
 
 // The last line for a trick that works. One with no reveal mustn't look as if it had been checked.
 fn success(trick: Trick) -> Text {
-  reveals = trick.lines.count(line => line.step is :show(_))
+  reveals = trick.lines.count(line => line.step is :reveal(_))
   if reveals == 0 {
     return "Every move is possible, but there's no reveal to check.\n"
   }

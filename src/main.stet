@@ -119,8 +119,8 @@ fn check(trick: Trick) -> u8 {
   claim if succeeds and result == 0 { (Log.line called) == reveals_a_doubled_card(trick) }
 
   // Just one way is shown: the likely one if they all work, and otherwise the first that fails.
-  claim show.calls.size == if is_too_many { 0 } else { 1 }
-  claim before show(shown, begun, picking, ways_tried) {
+  claim show_way.calls.size == if is_too_many { 0 } else { 1 }
+  claim before show_way(shown, begun, picking, ways_tried) {
     way = way_from(trick, begun, picking)
     identical(shown, trick)
       and if all_work {
@@ -131,19 +131,19 @@ fn check(trick: Trick) -> u8 {
       }
   }
 
-  claim fails == (show failed _)
-  claim never uses Stdout except [show]
+  claim fails == (show_way failed _)
+  claim never uses Stdout except [show_way]
 
   proof ways.no_way_is_skipped(trick)
   proof ways.lowest_way_is_first(trick)
   proof ways.likely_way_is_first_without_say(trick)
 
   // With no choice there's just one way, which is checked as it's shown.
-  if not trick.has_choice() { return show(trick, [], :lowest, none) }
+  if not trick.has_choice() { return show_way(trick, [], :lowest, none) }
 
   match ways.try_all(trick, max_ways) {
-    :all_work(count) => show(trick, [], :likely, count)
-    :first_failure(way) => show(trick, way, :lowest, none)
+    :all_work(count) => show_way(trick, [], :likely, count)
+    :first_failure(way) => show_way(trick, way, :lowest, none)
     :too_many => report(
       2,
       "the trick has more than {max_ways.with_commas()} ways of choosing, which is too many to check",
@@ -152,7 +152,7 @@ fn check(trick: Trick) -> u8 {
 }
 
 // Prints the way that begins with these numbers and goes on by `picking`, and how it ends.
-fn show(trick: Trick, begun: [Int], picking: Picking, ways_tried: Int?) -> u8 {
+fn show_way(trick: Trick, begun: [Int], picking: Picking, ways_tried: Int?) -> u8 {
   proved require can_happen(trick, begun)
   proved require if picking == :likely { cannot_go_wrong(trick) }
   spec way = way_from(trick, begun, picking)
@@ -180,7 +180,7 @@ fn show(trick: Trick, begun: [Int], picking: Picking, ways_tried: Int?) -> u8 {
   claim if succeeds and result == 0 { (Log.line called) == reveals_a_doubled_card(trick) }
   claim if succeeds and result == 0 {
     every line in trick.lines {
-      if line.step is :show(wanted) and copies_of(trick, wanted.card) > 1 {
+      if line.step is :reveal(wanted) and copies_of(trick, wanted.card) > 1 {
         any warn(doubled) returned _ { doubled.card == wanted.card }
       }
     }

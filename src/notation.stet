@@ -126,7 +126,7 @@ pub spec fn step_of(keyword: Str, operands: [Str], known: Known) -> Step? {
   if verb == "choose" { return choice_of(operands, known) }
   if verb != "reveal" or operands.size != 2 { return none }
   position = try position_of(operands[0], known)
-  Step.show(Reveal { position, card: try card_of(operands[1]), facing: mark_of(operands[1]) })
+  Step.reveal(Reveal { position, card: try card_of(operands[1]), facing: mark_of(operands[1]) })
 }
 
 spec fn is_deck_line(words: [Str]) -> Bool { words.size > 0 and words[0].lower_ascii() == "deck" }

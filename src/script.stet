@@ -47,7 +47,7 @@ fn parse_lines(texts: [Str]) -> Trick {
   claim if succeeds {
     every at, text in texts {
       if words_of(text).first() is some(verb) and verb.lower_ascii() == "reveal" {
-        any line in result.lines { line.number == at + 1 and line.step is :show(_) }
+        any line in result.lines { line.number == at + 1 and line.step is :reveal(_) }
       }
     }
   }
@@ -178,7 +178,7 @@ fn parse_step(keyword: Str, operands: [Str], scope: Scope) -> Step {
       [position, word] =
         operands else refuse("a reveal takes a position and a card, as in `reveal 3 QH`")
       (card, facing) = parse_card(word)
-      :show(Reveal { position: parse_position(position, scope), card, facing })
+      :reveal(Reveal { position: parse_position(position, scope), card, facing })
     }
     "choose" => parse_choice(operands, scope)
     else => refuse("expected deck, choose, cut, turnover or reveal, but found `{keyword}`")

@@ -50,9 +50,9 @@ test "each kind of step, in either case" {
   expect steps_of("DECK AS 2S 3S\ncut 2\nTurnover 1\nturnover ALL")
     == [:cut(Sum.of(2)), :turn_over(Sum.of(1)), :turn_over(Sum.of(3))]
   expect steps_of("deck AS 2S 3S\nreveal 2 AS\nreveal top ^AS\nreveal bottom [as]") == [
-    :show(Reveal { position: Sum.of(2), card: ace }),
-    :show(Reveal { position: Sum.of(1), card: ace, facing: :up }),
-    :show(Reveal { position: Sum.of(3), card: ace, facing: :down }),
+    :reveal(Reveal { position: Sum.of(2), card: ace }),
+    :reveal(Reveal { position: Sum.of(1), card: ace, facing: :up }),
+    :reveal(Reveal { position: Sum.of(3), card: ace, facing: :down }),
   ]
 }
 
@@ -111,7 +111,7 @@ test "a choice is a step, and its name stands for it in either case" {
   expect trick.lines[1..].map(line => line.step) == [
     :choose(Sum.of(1), Sum.of(2), none),
     :choose(Sum { terms: [Term { amount: :chosen(1) }] }, Sum.of(2), none),
-    :show(Reveal { position: Sum { terms: [Term { amount: :chosen(2) }] }, card: ace }),
+    :reveal(Reveal { position: Sum { terms: [Term { amount: :chosen(2) }] }, card: ace }),
   ]
 
   expect trick.lines.map(line => line.label else "") == ["", "Cut", "as", "AS"]

@@ -10,7 +10,7 @@ import ./sum { Count, NoCard, Sum, has_value, lacks, value_of }
 pub type Step =
   | cut(Sum)
   | turn_over(Sum)
-  | show(Reveal)
+  | reveal(Reveal)
   | choose(low: Sum, high: Sum, likely: Count?)
 
 // Either facing will do if there's none here.
@@ -47,7 +47,7 @@ pub type Fault =
 spec fn ends_of(step: Step) -> (Sum, Sum) {
   match step {
     :cut(sum) | :turn_over(sum) => (sum, sum)
-    :show(wanted) => (wanted.position, wanted.position)
+    :reveal(wanted) => (wanted.position, wanted.position)
     :choose(low, high, _) => (low, high)
   }
 }
@@ -68,7 +68,7 @@ spec fn has_range(step: Step, cards: [Placed], done: [Int]) -> Bool {
 spec fn fits(cards: [Placed], step: Step, number: Int) -> Bool {
   match step {
     :cut(_) | :turn_over(_) => 1 <= number <= cards.size
-    :show(wanted) => 1 <= number <= cards.size
+    :reveal(wanted) => 1 <= number <= cards.size
       and cards[number - 1].card == wanted.card
       and (wanted.facing is none or wanted.facing == cards[number - 1].facing)
     :choose(_, _, _) => true
@@ -102,16 +102,17 @@ spec fn explains_misfit(fault: Fault, cards: [Placed], step: Step, number: Int) 
   match fault {
     :packet_too_large(count) =>
       count == number and count > cards.size and step is :cut(_) | :turn_over(_)
-    :past_the_bottom(position) => position == number and position > cards.size and step is :show(_)
+    :past_the_bottom(position) =>
+      position == number and position > cards.size and step is :reveal(_)
     :wrong_card(position, expected, found) => position == number
       and position <= cards.size
-      and step is :show(wanted)
+      and step is :reveal(wanted)
       and wanted.card == expected
       and found == cards[position - 1].card
       and found != expected
     :wrong_facing(position, expected, found) => position == number
       and position <= cards.size
-      and step is :show(wanted)
+      and step is :reveal(wanted)
       and wanted.facing == expected
       and found == cards[position - 1]
       and found.card == wanted.card
@@ -126,7 +127,7 @@ spec fn after_step(cards: [Placed], step: Step, number: Int) -> [Placed] {
   match step {
     :cut(_) => cards[number..] + cards[..number]
     :turn_over(_) => cards[..number].reversed().map(other_side_up) + cards[number..]
-    :show(_) | :choose(_, _, _) => cards
+    :reveal(_) | :choose(_, _, _) => cards
   }
 }
 
@@ -197,14 +198,14 @@ pub spec fn last_open_in(trick: Trick, done: [Int]) -> Int? {
 }
 
 // The way that goes on from `done` with the lowest numbers, to the trick's end or its first fault.
-pub spec fn first_way_from(trick: Trick, done: [Int]) -> [Int] {
+pub spec fn lowest_way_from(trick: Trick, done: [Int]) -> [Int] {
   decreases trick.lines.size - done.size
   claim done.size <= result.size and result[..done.size] == done
   claim not next_works(trick, result)
   claim if can_happen(trick, done) { can_happen(trick, result) }
 
   if not next_works(trick, done) { return done }
-  first_way_from(trick, done + [lowest_next(trick, done)])
+  lowest_way_from(trick, done + [lowest_next(trick, done)])
 }
 
 // The next step's number after `say`, or its lowest if it has none.
@@ -228,7 +229,7 @@ pub spec fn likely_way_from(trick: Trick, done: [Int]) -> [Int] {
 
 pub spec fn way_from(trick: Trick, done: [Int], picking: Picking) -> [Int] {
   match picking {
-    :lowest => first_way_from(trick, done)
+    :lowest => lowest_way_from(trick, done)
     :likely => likely_way_from(trick, done)
   }
 }
@@ -285,7 +286,7 @@ pub fn Trick.rehearse<E>(
       start_can_happen(self, begun, at + 1)
     }
 
-    (low, high) = range_of(line.step, deck, way) catch fault {
+    (low, high) = allowed_numbers(line.step, deck, way) catch fault {
       return Rehearsal { way, fault, last_open }
     }
 
@@ -313,14 +314,14 @@ pub fn Trick.rehearse<E>(
 }
 
 // The lowest and the highest number that a step may take.
-fn range_of(step: Step, deck: Deck, done: [Int]) -> (Count, Count) {
+fn allowed_numbers(step: Step, deck: Deck, done: [Int]) -> (Count, Count) {
   claim succeeds == has_range(step, deck.cards, done)
   claim if succeeds { result.0 == value_of(ends_of(step).0, deck.cards, done) }
   claim if succeeds { result.1 == value_of(ends_of(step).1, deck.cards, done) }
   claim if fails fault { explains_range(fault, step, deck.cards, done) }
 
   match step {
-    :cut(sum) | :turn_over(sum) | :show(Reveal { position: sum, .. }) => {
+    :cut(sum) | :turn_over(sum) | :reveal(Reveal { position: sum, .. }) => {
       count = count_from(total_of(sum, deck, done))
       (count, count)
     }
@@ -352,7 +353,7 @@ fn perform(edit deck: Deck, step: Step, number: Count) -> Fault? {
     :cut(_) | :turn_over(_) if number > deck.cards.size => return :packet_too_large(number)
     :cut(_) => deck.cut(number)
     :turn_over(_) => deck.turn_over(number)
-    :show(wanted) => return reveal_fault(deck, wanted, number)
+    :reveal(wanted) => return reveal_fault(deck, wanted, number)
     :choose(_, _, _) => {}
   }
 

@@ -6,7 +6,7 @@ const king = Placed { card: :suited(:king, :hearts), facing: :up }
 // Tries a step that mustn't change the deck, which is an ace on a king.
 fn fault_of(step: Step) -> Fault? {
   var deck = Deck([ace, king])
-  (number, _) = range_of(step, deck, []) catch fault { return fault }
+  (number, _) = allowed_numbers(step, deck, []) catch fault { return fault }
   fault = perform(edit deck, step, number)
   expect deck.cards == [ace, king]
   fault
@@ -18,19 +18,19 @@ test "a packet may be the whole deck, and no more" {
 }
 
 test "a wrong reveal names both cards" {
-  expect fault_of(:show(Reveal { position: Sum.of(2), card: king.card })) is none
-  expect fault_of(:show(Reveal { position: Sum.of(1), card: king.card }))
+  expect fault_of(:reveal(Reveal { position: Sum.of(2), card: king.card })) is none
+  expect fault_of(:reveal(Reveal { position: Sum.of(1), card: king.card }))
     == :wrong_card(1, king.card, ace.card)
 }
 
 test "a reveal checks the facing if it gives one" {
-  expect fault_of(:show(Reveal { position: Sum.of(2), card: king.card, facing: :up })) is none
-  expect fault_of(:show(Reveal { position: Sum.of(2), card: king.card, facing: :down }))
+  expect fault_of(:reveal(Reveal { position: Sum.of(2), card: king.card, facing: :up })) is none
+  expect fault_of(:reveal(Reveal { position: Sum.of(2), card: king.card, facing: :down }))
     == :wrong_facing(2, :down, king)
 }
 
 test "a reveal can't reach below the deck" {
-  expect fault_of(:show(Reveal { position: Sum.of(3), card: king.card })) == :past_the_bottom(3)
+  expect fault_of(:reveal(Reveal { position: Sum.of(3), card: king.card })) == :past_the_bottom(3)
 }
 
 test "a sum has to come to 1 or more, and fit in an Int" {
@@ -73,7 +73,7 @@ fn rehearsal(
 test "each step sees the deck that the last one left" {
   (seen, outcome) = rehearsal([
     :cut(Sum.of(1)),
-    :show(Reveal { position: Sum.of(1), card: king.card }),
+    :reveal(Reveal { position: Sum.of(1), card: king.card }),
     :cut(Sum.of(1)),
   ])
   expect seen == [[king, ace], [king, ace], [ace, king]]

@@ -1,7 +1,7 @@
 // Tries every way that the spectator could choose. trick.stet says how a way is written.
 import ./trick {
-  Step, Trick, can_happen, cards_after, first_way_from, highest_next, last_open_in, likely_way_from,
-  lowest_next, next_works,
+  Step, Trick, can_happen, cards_after, lowest_way_from, highest_next, last_open_in,
+  likely_way_from, lowest_next, next_works,
 }
 
 part proofs/ways, proofs/say
@@ -54,10 +54,10 @@ pub proof fn no_way_is_skipped(trick: Trick) {
 
 // The first way takes the lowest numbers, and a trick with no choice has no other.
 pub proof fn lowest_way_is_first(trick: Trick) {
-  claim all_ways(trick)[0] == first_way_from(trick, [])
+  claim all_ways(trick)[0] == lowest_way_from(trick, [])
   claim if not trick.has_choice() { all_ways(trick).size == 1 }
 
-  first_way_comes_first(trick, [])
+  lowest_way_comes_first(trick, [])
   if not trick.has_choice() { goes_on_one_way(trick, []) }
 }
 
@@ -122,7 +122,7 @@ pub fn try_all(trick: Trick, limit: Size) -> Finding {
     invariant all_ways(trick)[tried..] == ways_from(trick, begun) + ways_after(trick, begun)
 
     // The way that's rehearsed is the first of those that remain.
-    proof first_way_comes_first(trick, begun)
+    proof lowest_way_comes_first(trick, begun)
     rehearsal = trick.rehearse(begun, :lowest, (_, _, _) => {})
     proof raising_gives_the_next(trick, rehearsal.way)
     if rehearsal.fault is not none { return :first_failure(rehearsal.way) }

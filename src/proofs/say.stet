@@ -4,7 +4,7 @@ part of ways
 proof fn likely_is_lowest(trick: Trick, done: [Int]) {
   require not has_say(trick)
   decreases trick.lines.size - done.size
-  claim likely_way_from(trick, done) == first_way_from(trick, done)
+  claim likely_way_from(trick, done) == lowest_way_from(trick, done)
 
   if next_works(trick, done) { likely_is_lowest(trick, done + [lowest_next(trick, done)]) }
 }

@@ -8,13 +8,13 @@ spec fn ways_after(trick: Trick, done: [Int]) -> [[Int]] {
   ways_upward(trick, earlier, number + 1) + ways_after(trick, earlier)
 }
 
-proof fn first_way_comes_first(trick: Trick, done: [Int]) {
+proof fn lowest_way_comes_first(trick: Trick, done: [Int]) {
   decreases trick.lines.size - done.size
   claim ways_from(trick, done) + ways_after(trick, done)
-    == [first_way_from(trick, done)] + ways_after(trick, first_way_from(trick, done))
+    == [lowest_way_from(trick, done)] + ways_after(trick, lowest_way_from(trick, done))
 
   if next_works(trick, done) {
-    first_way_comes_first(trick, done + [lowest_next(trick, done)])
+    lowest_way_comes_first(trick, done + [lowest_next(trick, done)])
   }
 }
 
@@ -59,7 +59,7 @@ proof fn is_listed_upward(trick: Trick, done: [Int], from: Int, number: Int, way
 proof fn goes_on_one_way(trick: Trick, done: [Int]) {
   require not trick.has_choice()
   decreases trick.lines.size - done.size
-  claim ways_from(trick, done) == [first_way_from(trick, done)]
+  claim ways_from(trick, done) == [lowest_way_from(trick, done)]
 
   if next_works(trick, done) {
     number = lowest_next(trick, done)
