@@ -1,7 +1,8 @@
 // What the magician sees: the deck after each step, and why a trick fails.
 import ./copies { Doubled }
 import ./deck { Deck, Placed }
-import ./trick { Fault, Line, Trick, cards_after }
+import ./meaning { cards_after }
+import ./trick { Fault, Line, Trick }
 
 // Ten to a row makes a position easy to count to, and fits in 80 columns.
 const cards_per_row = 10

@@ -4,9 +4,11 @@ import io
 import system
 import ./copies { Doubled, copies_of, doubled_cards, reveals_a_doubled_card }
 import ./display
+import ./meaning { can_happen, is_next_fault, likely_way_from, way_from }
+import ./rehearsal { rehearse }
 import ./script
 import ./splitting { plain_text }
-import ./trick { Picking, Trick, can_happen, is_next_fault, likely_way_from, way_from }
+import ./trick { Picking, Trick }
 import ./ways { all_ways, cannot_go_wrong, first_ways_work, is_first_failure }
 
 const max_ways = 1_000_000
@@ -217,7 +219,7 @@ fn show_way(trick: Trick, begun: [Int], picking: Picking, ways_tried: Int?) -> u
   claim never uses Stdout except [io.write_stdout]
 
   io.write_stdout(display.opening(trick.start))
-  outcome = trick.rehearse(begun, picking, (line, number, deck) => {
+  outcome = rehearse(trick, begun, picking, (line, number, deck) => {
     io.write_stdout(display.after_line(line, number, deck))
   })
 

@@ -1,8 +1,10 @@
 // Tries every way that the spectator could choose. trick.stet says how a way is written.
-import ./trick {
-  Step, Trick, can_happen, cards_after, lowest_way_from, highest_next, last_open_in,
-  likely_way_from, lowest_next, next_works,
+import ./meaning {
+  can_happen, cards_after, highest_next, last_open_in, likely_way_from, lowest_next,
+  lowest_way_from, next_works,
 }
+import ./rehearsal { rehearse }
+import ./trick { Step, Trick }
 
 part proofs/ways, proofs/say
 
@@ -123,7 +125,7 @@ pub fn try_all(trick: Trick, limit: Size) -> Finding {
 
     // The way that's rehearsed is the first of those that remain.
     proof lowest_way_comes_first(trick, begun)
-    rehearsal = trick.rehearse(begun, :lowest, (_, _, _) => {})
+    rehearsal = rehearse(trick, begun, :lowest, (_, _, _) => {})
     proof raising_gives_the_next(trick, rehearsal.way)
     if rehearsal.fault is not none { return :first_failure(rehearsal.way) }
 

@@ -1,3 +1,4 @@
+import ./deck { Placed }
 import ./sum { Term }
 
 const ace = Placed { card: :suited(:ace, :spades), facing: :down }
@@ -62,11 +63,8 @@ fn rehearsal(
 ) -> (List<List<Placed>>, Rehearsal) {
   lines = steps.map(step => Line { number: 1, text: "", step })
   var seen = List<List<Placed>>()
-  outcome = Trick { start: Deck([ace, king]), lines }.rehearse(
-    begun,
-    picking,
-    (_, _, deck) => seen.push(deck.cards),
-  )
+  trick = Trick { start: Deck([ace, king]), lines }
+  outcome = rehearse(trick, begun, picking, (_, _, deck) => seen.push(deck.cards))
   (seen, outcome)
 }
 
