@@ -31,7 +31,7 @@ spec fn start_shown(cards: [Placed]) -> [u8] {
 spec fn step_shown(line: Line, number: Int, cards: [Placed]) -> [u8] {
   opaque
 
-  ending = if line.label is some(label) {
+  ending = if line.heading_label is some(label) {
     " (".bytes + label.bytes + " = ".bytes + signed_decimal(number) + [')']
   } else {
     []
@@ -49,7 +49,7 @@ pub fn opening(start: Deck) -> Text {
 pub fn after_line(line: Line, number: Int, deck: Deck) -> Text {
   claim result.bytes == step_shown(line, number, deck.cards)
 
-  ending = if line.label is some(label) { " ({label} = {number})" } else { "" }
+  ending = if line.heading_label is some(label) { " ({label} = {number})" } else { "" }
   "line {line.number}: {line.text}{ending}\n{spread(deck)}\n"
 }
 
@@ -102,10 +102,9 @@ pub fn explain(fault: Fault, deck_size: Size) -> Text {
 pub spec fn choices_named(trick: Trick, way: [Int]) -> [u8] {
   number = way.last() else return []
   earlier = choices_named(trick, way[..way.size - 1])
-  some(Line { step: :choose(_, _, _), label: some(name), .. }) =
-    trick.lines.get(way.size - 1) else return earlier
+  some(:choose(choice)) = trick.lines.get(way.size - 1)?.step else return earlier
   lead = if earlier.size == 0 { ", when ".bytes } else { earlier + ", ".bytes }
-  lead + name.bytes + " = ".bytes + signed_decimal(number)
+  lead + choice.name.bytes + " = ".bytes + signed_decimal(number)
 }
 
 // What ends the error for a way that fails.
@@ -114,9 +113,8 @@ pub fn choices_made(trick: Trick, way: [Int]) -> Text {
 
   var text = ""
   for at, number in way {
-    line = trick.lines[at]
-    if line.step is :choose(_, _, _) and line.label is some(name) {
-      text.add("{if text.is_empty() { ", when " } else { ", " }}{name} = {number}")
+    if trick.lines[at].step is :choose(choice) {
+      text.add("{if text.is_empty() { ", when " } else { ", " }}{choice.name} = {number}")
     }
   }
 

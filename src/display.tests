@@ -11,7 +11,7 @@ test "a heading ends with the step's number if it has a label" {
   trick = script.parse("deck AS\ncut 1")
   line = trick.lines[0]
   expect after_line(line, 1, trick.start) == "line 2: cut 1\n  1 | [AS]\n\n"
-  expect after_line(Line { ..line, text: "cut 2-1", label: "2-1" }, 1, trick.start)
+  expect after_line(Line { ..line, text: "cut 2-1", heading_label: "2-1" }, 1, trick.start)
     == "line 2: cut 2-1 (2-1 = 1)\n  1 | [AS]\n\n"
 }
 

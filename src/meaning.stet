@@ -9,7 +9,7 @@ pub spec fn ends_of(step: Step) -> (Sum, Sum) {
   match step {
     :cut(sum) | :turn_over(sum) => (sum, sum)
     :reveal(wanted) => (wanted.position, wanted.position)
-    :choose(low, high, _) => (low, high)
+    :choose(choice) => (choice.low, choice.high)
   }
 }
 
@@ -32,7 +32,7 @@ pub spec fn fits(cards: [Placed], step: Step, number: Int) -> Bool {
     :reveal(wanted) => 1 <= number <= cards.size
       and cards[number - 1].card == wanted.card
       and (wanted.facing is none or wanted.facing == cards[number - 1].facing)
-    :choose(_, _, _) => true
+    :choose(_) => true
   }
 }
 
@@ -88,7 +88,7 @@ pub spec fn after_step(cards: [Placed], step: Step, number: Int) -> [Placed] {
   match step {
     :cut(_) => cards[number..] + cards[..number]
     :turn_over(_) => cards[..number].reversed().map(other_side_up) + cards[number..]
-    :reveal(_) | :choose(_, _, _) => cards
+    :reveal(_) | :choose(_) => cards
   }
 }
 
@@ -172,7 +172,11 @@ pub spec fn lowest_way_from(trick: Trick, done: [Int]) -> [Int] {
 // The next step's number after `say`, or its lowest if it has none.
 pub spec fn likely_next(trick: Trick, done: [Int]) -> Int {
   line = trick.lines.get(done.size) else return 0
-  if line.step is :choose(_, _, some(likely)) { likely } else { lowest_next(trick, done) }
+  if line.step is :choose(choice) and choice.likely is some(likely) {
+    likely
+  } else {
+    lowest_next(trick, done)
+  }
 }
 
 // The way that goes on from `done` with the likely numbers. It stops at the trick's end, at its

@@ -4,7 +4,7 @@ import ./card { Card, card_named, run_between }
 import ./deck { Facing, Placed }
 import ./splitting { words_of }
 import ./sum { Amount, Count, Sum, Term }
-import ./trick { Line, Reveal, Step }
+import ./trick { Choice, Line, Reveal, Step }
 
 // A word's mark for a facing, and the word without it.
 pub spec fn mark_and_rest(word: [u8]) -> (Facing?, [u8]) {
@@ -44,9 +44,11 @@ pub spec fn count_of(word: [u8]) -> Count? {
   if 1 <= number <= Int.max_value() { number } else { none }
 }
 
-// What's known at a line: the deck's size, and for each name that's been chosen, in lower case, the
-// index of its step.
-pub spec data Known { deck_size: Count, names: SpecMap<Text, Size> }
+// Where a name was chosen, and how it was spelled there. `at` is the index of its step.
+pub data Chosen { at: Size, line_number: Int, spelling: Str }
+
+// What's known at a line: the deck's size, and each name that's been chosen, in lower case.
+pub spec data Known { deck_size: Count, names: SpecMap<Text, Chosen> }
 
 pub spec fn is_name(word: Str) -> Bool {
   word.size > 0
@@ -62,7 +64,7 @@ pub spec fn amount_of(word: Str, known: Known) -> Amount? {
     return Amount.number(try count_of(word))
   }
 
-  Amount.chosen(try known.names.get(word.lower_ascii()))
+  Amount.chosen(try known.names.get(word.lower_ascii())?.at)
 }
 
 spec fn alone(amount: Amount) -> Sum { Sum { terms: [Term { amount, is_subtracted: false }] } }
@@ -101,12 +103,13 @@ pub spec fn range_of(range: Str, known: Known) -> (Sum, Sum)? {
 // A choice has a new name and a range, and may end with `say` and a number.
 pub spec fn choice_of(operands: [Str], known: Known) -> Step? {
   if operands.size != 2 and operands.size != 4 { return none }
-  if not is_name(operands[0]) or known.names.has(operands[0].lower_ascii()) { return none }
+  name = operands[0]
+  if not is_name(name) or known.names.has(name.lower_ascii()) { return none }
 
   (low, high) = try range_of(operands[1], known)
-  if operands.size == 2 { return Step.choose(low, high, none) }
+  if operands.size == 2 { return Step.choose(Choice { name, low, high }) }
   if operands[2].lower_ascii() != "say" { return none }
-  Step.choose(low, high, try count_of(operands[3]))
+  Step.choose(Choice { name, low, high, likely: try count_of(operands[3]) })
 }
 
 // What a heading calls its step's number, given the word after the keyword.
@@ -147,15 +150,16 @@ pub spec fn step_numbers(texts: [Str], count: Int) -> [Int] {
 }
 
 // The names that the first `count` lines choose.
-pub spec fn names_chosen(texts: [Str], count: Int) -> SpecMap<Text, Size> {
-  if count <= 0 or count > texts.size { return SpecMap<Text, Size>() }
+pub spec fn names_chosen(texts: [Str], count: Int) -> SpecMap<Text, Chosen> {
+  if count <= 0 or count > texts.size { return SpecMap<Text, Chosen>() }
   earlier = names_chosen(texts, count - 1)
   words = words_of(texts[count - 1])
   if words.size < 2 or words[0].lower_ascii() != "choose" { return earlier }
 
   // A proof's lists may be longer than any that fits in memory.
   at = step_numbers(texts, count - 1).size
-  if at <= 1 << 56 { earlier.with_entry(words[1].lower_ascii(), at) } else { earlier }
+  if max(at, count) > 1 << 56 { return earlier }
+  earlier.with_entry(words[1].lower_ascii(), Chosen { at, line_number: count, spelling: words[1] })
 }
 
 // Whether the script has this step, in these words, at this line number.
@@ -165,10 +169,10 @@ pub spec fn has_line(texts: [Str], line: Line, deck_size: Int) -> Bool {
   line.text == words.join(" ")
     and step_on(words, deck_size, names_chosen(texts, line.number - 1)) == line.step
     and words.size > 1
-    and line.label == label_of(words[1])
+    and line.heading_label == label_of(words[1])
 }
 
-spec fn step_on(words: [Str], deck_size: Int, names: SpecMap<Text, Size>) -> Step? {
+spec fn step_on(words: [Str], deck_size: Int, names: SpecMap<Text, Chosen>) -> Step? {
   if words.size == 0 or not 1 <= deck_size <= Int.max_value() { return none }
   step_of(words[0], words[1..], Known { deck_size, names })
 }

@@ -55,7 +55,9 @@ pub fn rehearse<E>(
     var number = low
     if at < begun.size {
       number = begun[at]
-    } else if picking == :likely and line.step is :choose(_, _, some(likely)) {
+    } else if picking == :likely
+        and line.step is :choose(choice)
+        and choice.likely is some(likely) {
       if not low <= likely <= high {
         return Rehearsal { way, fault: :outside_range(likely, low, high), last_open }
       }
@@ -87,9 +89,9 @@ fn allowed_numbers(step: Step, deck: Deck, done: [Int]) -> (Count, Count) {
       count = count_from(total_of(sum, deck, done))
       (count, count)
     }
-    :choose(from, to, _) => {
-      low = count_from(total_of(from, deck, done))
-      high = total_of(to, deck, done)
+    :choose(choice) => {
+      low = count_from(total_of(choice.low, deck, done))
+      high = total_of(choice.high, deck, done)
       if low > high { fail Fault.nothing_to_choose(low, high) }
       (low, count_from(high))
     }
@@ -116,7 +118,7 @@ fn perform(edit deck: Deck, step: Step, number: Count) -> Fault? {
     :cut(_) => deck.cut(number)
     :turn_over(_) => deck.turn_over(number)
     :reveal(wanted) => return reveal_fault(deck, wanted, number)
-    :choose(_, _, _) => {}
+    :choose(_) => {}
   }
 
   none

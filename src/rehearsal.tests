@@ -1,8 +1,13 @@
 import ./deck { Placed }
 import ./sum { Term }
+import ./trick { Choice }
 
 const ace = Placed { card: :suited(:ace, :spades), facing: :down }
 const king = Placed { card: :suited(:king, :hearts), facing: :up }
+
+fn choose(low: Sum, high: Sum, likely: Count? = none) -> Step {
+  :choose(Choice { name: "a", low, high, likely })
+}
 
 // Tries a step that mustn't change the deck, which is an ace on a king.
 fn fault_of(step: Step) -> Fault? {
@@ -48,11 +53,11 @@ test "a choice moves nothing, may reach past the deck, and needs something to pi
   one = Term { amount: :number(1) }
   zero = Sum { terms: [one, Term { ..one, is_subtracted: true }] }
   too_large = Sum { terms: [one, Term { amount: :number(Int.max_value()) }] }
-  expect fault_of(:choose(Sum.of(5), Sum.of(5), none)) is none
-  expect fault_of(:choose(Sum.of(2), Sum.of(1), none)) == :nothing_to_choose(2, 1)
-  expect fault_of(:choose(Sum.of(1), zero, none)) == :nothing_to_choose(1, 0)
-  expect fault_of(:choose(zero, Sum.of(1), none)) == :below_one(0)
-  expect fault_of(:choose(Sum.of(1), too_large, none)) == :too_large(9_223_372_036_854_775_808)
+  expect fault_of(choose(Sum.of(5), Sum.of(5))) is none
+  expect fault_of(choose(Sum.of(2), Sum.of(1))) == :nothing_to_choose(2, 1)
+  expect fault_of(choose(Sum.of(1), zero)) == :nothing_to_choose(1, 0)
+  expect fault_of(choose(zero, Sum.of(1))) == :below_one(0)
+  expect fault_of(choose(Sum.of(1), too_large)) == :too_large(9_223_372_036_854_775_808)
 }
 
 // Rehearses steps on an ace and a king, and returns each deck that was seen, and how it ended.
@@ -93,7 +98,7 @@ test "a sum looks at the deck as it lies at its own line" {
 
 test "a way begins with the numbers that it's given, and goes on with the lowest" {
   picked = Sum { terms: [Term { amount: :chosen(0) }] }
-  steps = [Step.choose(Sum.of(1), Sum.of(3), none), :cut(picked), :choose(picked, Sum.of(2), none)]
+  steps = [choose(Sum.of(1), Sum.of(3)), :cut(picked), choose(picked, Sum.of(2))]
   expect rehearsal(steps).1 == Rehearsal { way: [1, 1, 1], fault: none, last_open: 2 }
   expect rehearsal(steps, [2]).1 == Rehearsal { way: [2, 2, 2], fault: none, last_open: 0 }
   expect rehearsal(steps, [3]).1
@@ -102,20 +107,20 @@ test "a way begins with the numbers that it's given, and goes on with the lowest
 
 test "a likely number is taken only when it's asked for, and later sums and ranges use it" {
   picked = Sum { terms: [Term { amount: :chosen(0) }] }
-  steps = [Step.choose(Sum.of(1), Sum.of(2), 2), :cut(picked), :choose(picked, Sum.of(5), none)]
+  steps = [choose(Sum.of(1), Sum.of(2), 2), :cut(picked), choose(picked, Sum.of(5))]
   expect rehearsal(steps, picking: :likely).1.way == [2, 2, 2]
   expect rehearsal(steps, picking: :lowest).1.way == [1, 1, 1]
 }
 
 test "a likely number may be either end of its range" {
   likely = each(2, 4)
-  (_, outcome) = rehearsal([:choose(Sum.of(2), Sum.of(4), likely)], picking: :likely)
+  (_, outcome) = rehearsal([choose(Sum.of(2), Sum.of(4), likely)], picking: :likely)
   expect outcome.way == [likely] and outcome.fault is none
 }
 
 test "a likely number outside its range is a fault, but only if it's asked for" {
   likely = each(1, 5, Int.max_value())
-  steps = [Step.choose(Sum.of(2), Sum.of(4), likely)]
+  steps = [choose(Sum.of(2), Sum.of(4), likely)]
   (seen, outcome) = rehearsal(steps, picking: :likely)
   expect seen.is_empty() and outcome.fault == :outside_range(likely, 2, 4)
   expect rehearsal(steps, picking: :lowest).1.fault is none

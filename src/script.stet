@@ -1,19 +1,18 @@
 // Reads the notation. README.md describes it.
 import ./card { Card, run }
 import ./deck { Deck, Facing, Placed }
-import ./notation
+import ./notation { Chosen }
 import ./splitting { plain_text, words_of }
 import ./sum { Amount, Count, Sum, Term }
-import ./trick { Line, Reveal, Step, Trick }
+import ./trick { Choice, Line, Reveal, Step, Trick }
 
 pub type ScriptError = malformed(line_number: Int, reason: Text) | no_deck
 
 // What's wrong with a line.
 type Mistake { reason: Text }
 
-// What a step's words can refer to. `names` has each name that's been chosen, in lower case, with
-// the index of its step in `earlier`.
-type Scope { deck_size: Count, earlier: [Line], names: read Map<Text, Size> }
+// What a step's words can refer to. `names` has each name that's been chosen, in lower case.
+type Scope { deck_size: Count, names: read Map<Text, Chosen> }
 
 spec fn Scope.known(self) -> notation.Known {
   notation.Known { deck_size: @deck_size, names: SpecMap.of(@names) }
@@ -67,7 +66,7 @@ fn parse_lines(texts: [Str]) -> Trick {
       and not notation.is_valid_line(texts, number - 1)
   }
 
-  var cards = List<Placed>(), lines = List<Line>(), names = Map<Text, Size>()
+  var cards = List<Placed>(), lines = List<Line>(), names = Map<Text, Chosen>()
   for index, text in texts {
     invariant cards == notation.listed_cards(texts[..index])
     invariant if cards.is_empty() {
@@ -90,13 +89,16 @@ fn parse_lines(texts: [Str]) -> Trick {
       } else {
         deck_size = Count.of(cards.size)
           else refuse("expected the deck first, as in `deck AS 2H 3C`, but found `{first}`")
-        step = parse_step(first, words[1..], Scope { deck_size, earlier: lines, names })
-        prove (step is :choose(_, _, _)) == (words[0].lower_ascii() == "choose")
+        step = parse_step(first, words[1..], Scope { deck_size, names })
+        prove (step is :choose(_)) == (words[0].lower_ascii() == "choose")
         prove words.size >= 2
         prove lines.size == notation.step_numbers(texts, index).size
-        if step is :choose(_, _, _) { add_name(edit names, words[1], lines.size) }
+        if step is :choose(_) {
+          add_name(edit names, Chosen { at: lines.size, line_number: number, spelling: words[1] })
+        }
+
         prove identical(SpecMap.of(names), notation.names_chosen(texts, index + 1))
-        lines.push(Line { number, text: words.join(" "), label: label_for(words[1]), step })
+        lines.push(Line { number, text: words.join(" "), heading_label: label_for(words[1]), step })
       }
     } catch Mistake { reason } {
       fail ScriptError.malformed(number, reason + stray_character_advice(words))
@@ -107,10 +109,15 @@ fn parse_lines(texts: [Str]) -> Trick {
   Trick { start: Deck(cards), lines }
 }
 
-fn add_name(edit names: Map<Text, Size>, name: Str, at: Size) {
-  claim identical(SpecMap.of(names), SpecMap.of(old names).with_entry(name.lower_ascii(), at))
+fn add_name(edit names: Map<Text, Chosen>, chosen: Chosen) {
+  from chosen
 
-  names[name.lower_ascii()] = at
+  claim identical(
+    SpecMap.of(names),
+    SpecMap.of(old names).with_entry(chosen.spelling.lower_ascii(), chosen),
+  )
+
+  names[chosen.spelling.lower_ascii()] = chosen
 }
 
 fn refuse(reason: Str) -> never { fail Mistake { reason } }
@@ -201,10 +208,8 @@ fn check_new_name(word: Str, scope: Scope) {
     )
   }
 
-  at = scope.names.get(word.lower_ascii()) else return
-  line = scope.earlier[at]
-  name = line.label else panic("a choice is labeled with its name")
-  refuse("`{name}` was already chosen, on line {line.number}")
+  earlier = scope.names.get(word.lower_ascii()) else return
+  refuse("`{earlier.spelling}` was already chosen, on line {earlier.line_number}")
 }
 
 fn parse_choice(operands: [Str], scope: Scope) -> Step {
@@ -218,7 +223,8 @@ fn parse_choice(operands: [Str], scope: Scope) -> Step {
 
   check_new_name(operands[0], scope)
   (low, high) = parse_range(operands[1], scope)
-  :choose(low, high, if has_say { parse_likely(operands[3..]) } else { none })
+  likely: Count? = if has_say { parse_likely(operands[3..]) } else { none }
+  :choose(Choice { name: operands[0], low, high, likely })
 }
 
 // Reads the words after `say`.
@@ -289,7 +295,7 @@ fn parse_amount(word: Str, operand: Operand, scope: Scope) -> Amount {
     "firstdown" => :first(:down)
     "firstup" => :first(:up)
     else => {
-      if scope.names.get(word.lower_ascii()) is some(at) { return :chosen(at) }
+      if scope.names.get(word.lower_ascii()) is some(chosen) { return :chosen(chosen.at) }
       advice = if is_name(word) { ". No earlier line chooses `{word}`" } else { "" }
       refuse(operand.mismatch() + advice)
     }

@@ -3,6 +3,7 @@ import tasks
 const ace = Card.suited(:ace, :spades)
 
 fn steps_of(source: Str) -> List<Step> { parse(source).lines.map(line => line.step) }
+fn chosen_at(at: Size) -> Sum { Sum { terms: [Term { amount: :chosen(at) }] } }
 
 // Why a line is refused, when it follows a deck.
 fn reason_for(line: Str) -> Text {
@@ -70,7 +71,7 @@ test "a sum has numbers, `all`, `firstdown` and `firstup`, in either case" {
 test "only a sum that isn't just a number or `all` has a label" {
   lines =
     parse("deck AS\ncut 01\ncut ALL\nreveal Top AS\nreveal bottom AS\ncut 2-1\ncut FirstUp").lines
-  expect lines.map(line => line.label else "") == ["", "", "", "", "2-1", "FirstUp"]
+  expect lines.map(line => line.heading_label else "") == ["", "", "", "", "2-1", "FirstUp"]
 }
 
 test "comments and blank lines are counted, however lines end" {
@@ -109,12 +110,12 @@ test "a line with the wrong words says how to write it" {
 test "a choice is a step, and its name stands for it in either case" {
   trick = parse("deck AS 2S\ncut 1\nCHOOSE Cut 1..all\nchoose as cUT..2\nreveal AS AS")
   expect trick.lines[1..].map(line => line.step) == [
-    :choose(Sum.of(1), Sum.of(2), none),
-    :choose(Sum { terms: [Term { amount: :chosen(1) }] }, Sum.of(2), none),
-    :reveal(Reveal { position: Sum { terms: [Term { amount: :chosen(2) }] }, card: ace }),
+    :choose(Choice { name: "Cut", low: Sum.of(1), high: Sum.of(2) }),
+    :choose(Choice { name: "as", low: chosen_at(1), high: Sum.of(2) }),
+    :reveal(Reveal { position: chosen_at(2), card: ace }),
   ]
 
-  expect trick.lines.map(line => line.label else "") == ["", "Cut", "as", "AS"]
+  expect trick.lines.map(line => line.heading_label else "") == ["", "Cut", "as", "AS"]
 }
 
 test "a name is letters, and isn't a word that sums or reveals use" {
@@ -151,7 +152,7 @@ test "a bad range is refused" {
 
 test "a choice may end with `say`, in either case, and a number" {
   expect steps_of("deck AS 2S\nchoose a 1..all {each("say 2", "SAY 2", "Say 002 # or so")}")
-    == [:choose(Sum.of(1), Sum.of(2), 2)]
+    == [:choose(Choice { name: "a", low: Sum.of(1), high: Sum.of(2), likely: 2 })]
 }
 
 test "the number after `say` is digits alone, from 1 up" {

@@ -7,23 +7,21 @@ import ./card { Card }
 import ./deck { Deck, Facing, Placed }
 import ./sum { Count, Sum }
 
-// A choice's `likely` number is the one after `say`.
-pub type Step =
-  | cut(Sum)
-  | turn_over(Sum)
-  | reveal(Reveal)
-  | choose(low: Sum, high: Sum, likely: Count?)
+pub type Step = cut(Sum) | turn_over(Sum) | reveal(Reveal) | choose(Choice)
 
 // Either facing will do if there's none here.
 pub data Reveal { position: Sum, card: Card, facing: Facing? = none }
 
-// A step, with its line number and its words in the script. If its heading has to give the number
-// that it came to, `label` is what to call that. A choice's label is its name.
-pub data Line { number: Int, text: Text, label: Text? = none, step: Step }
+// The name is spelled as its own line has it, and `likely` is the number after `say`.
+pub data Choice { name: Text, low: Sum, high: Sum, likely: Count? = none }
+
+// A step, with its line number and its words in the script. If its heading ends with the number
+// that it came to, as in `(a+1 = 3)`, `heading_label` is what to call that.
+pub data Line { number: Int, text: Text, heading_label: Text? = none, step: Step }
 
 pub data Trick { start: Deck, lines: List<Line> }
 
-pub fn Trick.has_choice(self) -> Bool { @lines.any(line => line.step is :choose(_, _, _)) }
+pub fn Trick.has_choice(self) -> Bool { @lines.any(line => line.step is :choose(_)) }
 
 // Which number a choice takes in a rehearsal. One with no likely number always takes its lowest.
 pub type Picking = lowest | likely

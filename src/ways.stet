@@ -4,7 +4,7 @@ import ./meaning {
   lowest_way_from, next_works,
 }
 import ./rehearsal { rehearse }
-import ./trick { Step, Trick }
+import ./trick { Choice, Step, Trick }
 
 part proofs/ways, proofs/say
 
@@ -72,7 +72,7 @@ pub proof fn likely_way_is_first_without_say(trick: Trick) {
 }
 
 spec fn has_say(trick: Trick) -> Bool {
-  any line in trick.lines { line.step is :choose(_, _, some(_)) }
+  any line in trick.lines { line.step is :choose(choice) and choice.likely is not none }
 }
 
 // Adding `say` changes no way, so it can't hide one that fails.
@@ -92,7 +92,7 @@ spec fn differ_only_in_say(trick: Trick, other: Trick) -> Bool {
 }
 
 spec fn without_say(step: Step) -> Step {
-  if step is :choose(low, high, _) { :choose(low, high, none) } else { step }
+  if step is :choose(choice) { :choose(Choice { ..choice, likely: none }) } else { step }
 }
 
 // Whether `way` is the first that fails, and is among the first `limit`.

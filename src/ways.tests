@@ -1,5 +1,5 @@
 import ./deck { Deck, Placed }
-import ./sum { Amount, Sum, Term }
+import ./sum { Amount, Count, Sum, Term }
 import ./trick { Line, Step }
 
 // A trick with three cards, so that a cut of four or more fails.
@@ -8,14 +8,17 @@ fn trick_of(steps: [Step]) -> Trick {
   Trick { start, lines: steps.map(step => Line { number: 1, text: "", step }) }
 }
 
+fn choose(low: Sum, high: Sum, likely: Count? = none) -> Step {
+  :choose(Choice { name: "a", low, high, likely })
+}
+
 fn total(amounts: [Amount]) -> Sum { Sum { terms: amounts.map(amount => Term { amount }) } }
-fn up_to(high: Int) -> Step { :choose(Sum.of(1), Sum.of(high), none) }
+fn up_to(high: Int) -> Step { choose(Sum.of(1), Sum.of(high)) }
 
 test "every way is counted, even when a range depends on an earlier choice" {
   expect try_all(trick_of([]), 100) == :all_work(1)
   expect try_all(trick_of([up_to(2), up_to(1), up_to(3)]), 100) == :all_work(6)
-  expect try_all(trick_of([up_to(4), :choose(total([:chosen(0)]), Sum.of(4), none)]), 100)
-    == :all_work(10)
+  expect try_all(trick_of([up_to(4), choose(total([:chosen(0)]), Sum.of(4))]), 100) == :all_work(10)
 }
 
 test "the first way that fails is found, with the earliest choice changing slowest" {
@@ -24,7 +27,7 @@ test "the first way that fails is found, with the earliest choice changing slowe
 }
 
 test "a choice with nothing to pick fails, even in the last way" {
-  steps = [up_to(3), :choose(total([:chosen(0)]), Sum.of(2), none)]
+  steps = [up_to(3), choose(total([:chosen(0)]), Sum.of(2))]
   expect try_all(trick_of(steps), 100) == :first_failure([3])
 }
 
@@ -38,12 +41,12 @@ test "the limit stops a trick only if that many ways work and more remain" {
 }
 
 test "a range may end at the largest number" {
-  step = Step.choose(Sum.of(Int.max_value() - 1), Sum.of(Int.max_value()), none)
+  step = choose(Sum.of(Int.max_value() - 1), Sum.of(Int.max_value()))
   expect try_all(trick_of([step]), 100) == :all_work(2)
 }
 
 test "a likely number changes neither the count of ways nor the first failure" {
-  choice = Step.choose(Sum.of(1), Sum.of(5), each(1, 2, 5, 6))
+  choice = choose(Sum.of(1), Sum.of(5), each(1, 2, 5, 6))
   expect try_all(trick_of([choice]), 100) == :all_work(5)
   expect try_all(trick_of([choice, :cut(total([:chosen(0)]))]), 100) == :first_failure([4])
 }
