@@ -4,7 +4,7 @@ import io
 import system
 import ./copies { Doubled, copies_of, doubled_cards, reveals_a_doubled_card }
 import ./display
-import ./meaning { can_happen, is_next_fault, likely_way_from, way_from }
+import ./meaning { can_happen, is_next_fault, likely_way_from, way_picked }
 import ./rehearsal { rehearse }
 import ./script
 import ./splitting { plain_text }
@@ -122,8 +122,8 @@ fn check(trick: Trick) -> u8 {
 
   // Just one way is shown: the likely one if they all work, and otherwise the first that fails.
   claim show_way.calls.size == if is_too_many { 0 } else { 1 }
-  claim before show_way(shown, begun, picking, ways_tried) {
-    way = way_from(trick, begun, picking)
+  claim before show_way(shown, picking, ways_tried) {
+    way = way_picked(trick, picking)
     identical(shown, trick)
       and if all_work {
         way == likely_way
@@ -141,11 +141,11 @@ fn check(trick: Trick) -> u8 {
   proof ways.likely_way_is_first_without_say(trick)
 
   // With no choice there's just one way, which is checked as it's shown.
-  if not trick.has_choice() { return show_way(trick, [], :lowest, none) }
+  if not trick.has_choice() { return show_way(trick, :lowest_after([]), none) }
 
   match ways.try_all(trick, max_ways) {
-    :all_work(count) => show_way(trick, [], :likely, count)
-    :first_failure(way) => show_way(trick, way, :lowest, none)
+    :all_work(count) => show_way(trick, :likely, count)
+    :first_failure(way) => show_way(trick, :lowest_after(way), none)
     :too_many => report(
       2,
       "the trick has more than {max_ways.with_commas()} ways of choosing, which is too many to check",
@@ -154,10 +154,10 @@ fn check(trick: Trick) -> u8 {
 }
 
 // Prints the way that begins with these numbers and goes on by `picking`, and how it ends.
-fn show_way(trick: Trick, begun: [Int], picking: Picking, ways_tried: Int?) -> u8 {
-  proved require can_happen(trick, begun)
-  proved require if picking == :likely { cannot_go_wrong(trick) }
-  spec way = way_from(trick, begun, picking)
+fn show_way(trick: Trick, picking: Picking, ways_tried: Int?) -> u8 {
+  proved require if picking is :lowest_after(begun) { can_happen(trick, begun) }
+  proved require if picking is :likely { cannot_go_wrong(trick) }
+  spec way = way_picked(trick, picking)
 
   // Whatever `say` has, the spectator really could pick the numbers that are shown.
   claim can_happen(trick, way)
@@ -219,8 +219,8 @@ fn show_way(trick: Trick, begun: [Int], picking: Picking, ways_tried: Int?) -> u
   claim never uses Stdout except [io.write_stdout]
 
   io.write_stdout(display.opening(trick.start))
-  outcome = rehearse(trick, begun, picking, (line, number, deck) => {
-    io.write_stdout(display.after_line(line, number, deck))
+  outcome = rehearse(trick, picking, (taken, deck) => {
+    io.write_stdout(display.after_line(trick.lines[taken.at], taken.number, deck))
   })
 
   if outcome.fault is some(fault) {

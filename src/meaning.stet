@@ -149,15 +149,6 @@ pub proof fn start_can_happen(trick: Trick, done: [Int], count: Int) {
   if count < done.size { start_can_happen(trick, done[..done.size - 1], count) }
 }
 
-// The index of the last step that could have taken a higher number.
-pub spec fn last_open_in(trick: Trick, done: [Int]) -> Int? {
-  claim if result is some(at) { 0 <= at < done.size }
-
-  number = done.last() else return none
-  earlier = done[..done.size - 1]
-  if number < highest_next(trick, earlier) { earlier.size } else { last_open_in(trick, earlier) }
-}
-
 // The way that goes on from `done` with the lowest numbers, to the trick's end or its first fault.
 pub spec fn lowest_way_from(trick: Trick, done: [Int]) -> [Int] {
   decreases trick.lines.size - done.size
@@ -192,10 +183,10 @@ pub spec fn likely_way_from(trick: Trick, done: [Int]) -> [Int] {
   likely_way_from(trick, done + [number])
 }
 
-pub spec fn way_from(trick: Trick, done: [Int], picking: Picking) -> [Int] {
+pub spec fn way_picked(trick: Trick, picking: Picking) -> [Int] {
   match picking {
-    :lowest => lowest_way_from(trick, done)
-    :likely => likely_way_from(trick, done)
+    :lowest_after(begun) => lowest_way_from(trick, begun)
+    :likely => likely_way_from(trick, [])
   }
 }
 

@@ -2,26 +2,23 @@
 import ./deck { Deck }
 import ./meaning {
   after_step, can_happen, cards_after, ends_of, explains_misfit, explains_range, fits, has_range,
-  is_next_fault, last_open_in, start_can_happen, way_from,
+  is_next_fault, start_can_happen, way_picked, lowest_way_from, likely_way_from,
 }
 import ./sum { Count, NoCard, Sum, value_of }
-import ./trick { Fault, Line, Picking, Reveal, Step, Trick }
+import ./trick { Choice, Fault, Picking, Reveal, Step, Trick }
 
 // How one way went. If there's a fault, it's in the step after the last that has a number.
-// `last_open` is the index of the last step that could have taken a higher number.
-pub data Rehearsal { way: List<Int>, fault: Fault?, last_open: Size? }
+pub data Rehearsal { way: List<Int>, fault: Fault? }
 
-// Does the steps in order, from the starting deck. The first ones take the numbers in `begun`, and
-// the rest go by `picking`. After each step that works, `watch` gets its number and the deck.
-pub fn rehearse<E>(
-  trick: Trick,
-  begun: [Int],
-  picking: Picking,
-  watch: fn(Line, Int, Deck) fails E,
-) -> Rehearsal {
-  proved require can_happen(trick, begun)
-  claim if succeeds { result.way == way_from(trick, begun, picking) }
-  claim if succeeds { result.last_open == last_open_in(trick, result.way) }
+// The step at this index worked, with `number`. It could have taken any up to `highest`.
+pub data Taken { at: Size, number: Int, highest: Int }
+
+// Does the steps in order, from the starting deck. After each one that works, `watch` gets the
+// number that it took and the deck that it left.
+pub fn rehearse<E>(trick: Trick, picking: Picking, watch: fn(Taken, Deck) fails E) -> Rehearsal {
+  proved require if picking is :lowest_after(begun) { can_happen(trick, begun) }
+  spec whole_way = way_picked(trick, picking)
+  claim if succeeds { result.way == whole_way }
 
   // A way passes exactly when every move and pick is possible and every reveal is right.
   claim if succeeds {
@@ -31,50 +28,34 @@ pub fn rehearse<E>(
   // Otherwise it stops at the first step that doesn't work, for a reason that's true.
   claim if succeeds and result.fault is some(fault) { is_next_fault(trick, result.way, fault) }
 
-  var deck = copy trick.start, way = List<Int>(), last_open: Size? = none
+  var deck = copy trick.start, way = List<Int>()
   way.reserve(trick.lines.size)
   for at, line in trick.lines {
     invariant way.size == at and can_happen(trick, way) and deck.cards == cards_after(trick, way)
-    invariant last_open == last_open_in(trick, way)
-    invariant if at <= begun.size { way == begun[..at] }
-    invariant if at >= begun.size {
-      way_from(trick, way, picking) == way_from(trick, begun, picking)
+    invariant at <= whole_way.size and way == whole_way[..at]
+    invariant match picking {
+      :lowest_after(begun) => at < begun.size or lowest_way_from(trick, way) == whole_way
+      :likely => likely_way_from(trick, way) == whole_way
     }
 
-    invariant at <= way_from(trick, begun, picking).size
-      and way == way_from(trick, begun, picking)[..at]
-
-    prove if at < begun.size { can_happen(trick, begun[..at + 1]) } by {
-      start_can_happen(trick, begun, at + 1)
+    prove if at < whole_way.size { can_happen(trick, whole_way[..at + 1]) } by {
+      start_can_happen(trick, whole_way, at + 1)
     }
 
-    (low, high) = allowed_numbers(line.step, deck, way) catch fault {
-      return Rehearsal { way, fault, last_open }
+    taken = {
+      (low, high) = allowed_numbers(line.step, deck, way)
+      number = pick(picking, at, line.step, low, high)
+      perform(edit deck, line.step, number)
+      Taken { at, number, highest: high }
+    } catch fault {
+      return Rehearsal { way, fault }
     }
 
-    var number = low
-    if at < begun.size {
-      number = begun[at]
-    } else if picking == :likely
-        and line.step is :choose(choice)
-        and choice.likely is some(likely) {
-      if not low <= likely <= high {
-        return Rehearsal { way, fault: :outside_range(likely, low, high), last_open }
-      }
-
-      number = likely
-    }
-
-    if perform(edit deck, line.step, number) is some(fault) {
-      return Rehearsal { way, fault, last_open }
-    }
-
-    way.push(number)
-    if number < high { last_open = at }
-    watch(line, number, deck)
+    way.push(taken.number)
+    watch(taken, deck)
   }
 
-  Rehearsal { way, fault: none, last_open }
+  Rehearsal { way, fault: none }
 }
 
 // The lowest and the highest number that a step may take.
@@ -107,29 +88,37 @@ fn count_from(total: i128) -> Count {
   Int.of(total) else fail Fault.too_large(total)
 }
 
-// Does a step, or returns its fault and leaves the deck as it was.
-fn perform(edit deck: Deck, step: Step, number: Count) -> Fault? {
-  claim (result is none) == fits(old deck.cards, step, number)
-  claim if result is some(fault) { explains_misfit(fault, old deck.cards, step, number) }
+// Which of the numbers from `low` to `high` the step at this index takes.
+fn pick(picking: Picking, at: Size, step: Step, low: Count, high: Count) -> Int {
+  match picking {
+    :lowest_after(begun) => begun.get(at) else low
+    :likely => {
+      :choose(Choice { likely: some(likely), .. }) = step else return low
+      if not low <= likely <= high { fail Fault.outside_range(likely, low, high) }
+      likely
+    }
+  }
+}
+
+// Does a step, or fails and leaves the deck as it was.
+fn perform(edit deck: Deck, step: Step, number: Count) {
+  claim succeeds == fits(old deck.cards, step, number)
+  claim if fails fault { explains_misfit(fault, old deck.cards, step, number) }
   claim deck.cards == after_step(old deck.cards, step, number)
 
   match step {
-    :cut(_) | :turn_over(_) if number > deck.cards.size => return :packet_too_large(number)
+    :cut(_) | :turn_over(_) if number > deck.cards.size => fail Fault.packet_too_large(number)
     :cut(_) => deck.cut(number)
     :turn_over(_) => deck.turn_over(number)
-    :reveal(wanted) => return reveal_fault(deck, wanted, number)
+    :reveal(wanted) => check_reveal(deck, wanted, number)
     :choose(_) => {}
   }
-
-  none
 }
 
-fn reveal_fault(deck: Deck, wanted: Reveal, position: Count) -> Fault? {
-  found = deck.cards.get(position - 1) else return :past_the_bottom(position)
-  if found.card != wanted.card { return :wrong_card(position, wanted.card, found.card) }
+fn check_reveal(deck: Deck, wanted: Reveal, position: Count) {
+  found = deck.cards.get(position - 1) else fail Fault.past_the_bottom(position)
+  if found.card != wanted.card { fail Fault.wrong_card(position, wanted.card, found.card) }
   if wanted.facing is some(facing) and facing != found.facing {
-    return :wrong_facing(position, facing, found)
+    fail Fault.wrong_facing(position, facing, found)
   }
-
-  none
 }

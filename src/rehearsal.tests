@@ -1,6 +1,6 @@
 import ./deck { Placed }
 import ./sum { Term }
-import ./trick { Choice }
+import ./trick { Line }
 
 const ace = Placed { card: :suited(:ace, :spades), facing: :down }
 const king = Placed { card: :suited(:king, :hearts), facing: :up }
@@ -12,10 +12,13 @@ fn choose(low: Sum, high: Sum, likely: Count? = none) -> Step {
 // Tries a step that mustn't change the deck, which is an ace on a king.
 fn fault_of(step: Step) -> Fault? {
   var deck = Deck([ace, king])
-  (number, _) = allowed_numbers(step, deck, []) catch fault { return fault }
-  fault = perform(edit deck, step, number)
+  perform(edit deck, step, allowed_numbers(step, deck, []).0) catch fault {
+    expect deck.cards == [ace, king]
+    return fault
+  }
+
   expect deck.cards == [ace, king]
-  fault
+  none
 }
 
 test "a packet may be the whole deck, and no more" {
@@ -63,13 +66,12 @@ test "a choice moves nothing, may reach past the deck, and needs something to pi
 // Rehearses steps on an ace and a king, and returns each deck that was seen, and how it ended.
 fn rehearsal(
   steps: [Step],
-  begun: [Int] = [],
-  picking: Picking = :lowest,
+  picking: Picking = :lowest_after([]),
 ) -> (List<List<Placed>>, Rehearsal) {
   lines = steps.map(step => Line { number: 1, text: "", step })
   var seen = List<List<Placed>>()
   trick = Trick { start: Deck([ace, king]), lines }
-  outcome = rehearse(trick, begun, picking, (_, _, deck) => seen.push(deck.cards))
+  outcome = rehearse(trick, picking, (_, deck) => seen.push(deck.cards))
   (seen, outcome)
 }
 
@@ -80,48 +82,48 @@ test "each step sees the deck that the last one left" {
     :cut(Sum.of(1)),
   ])
   expect seen == [[king, ace], [king, ace], [ace, king]]
-  expect outcome == Rehearsal { way: [1, 1, 1], fault: none, last_open: none }
+  expect outcome == Rehearsal { way: [1, 1, 1], fault: none }
 }
 
 test "a trick stops at its first fault" {
   (seen, outcome) = rehearsal([:cut(Sum.of(1)), :cut(Sum.of(3)), :cut(Sum.of(1)), :cut(Sum.of(4))])
   expect seen == [[king, ace]]
-  expect outcome == Rehearsal { way: [1], fault: :packet_too_large(3), last_open: none }
+  expect outcome == Rehearsal { way: [1], fault: :packet_too_large(3) }
 }
 
 test "a sum looks at the deck as it lies at its own line" {
   first_down = Sum { terms: [Term { amount: :first(:down) }] }
   (seen, outcome) = rehearsal([:turn_over(first_down), :cut(first_down)])
   expect seen == [[Placed { ..ace, facing: :up }, king]]
-  expect outcome == Rehearsal { way: [1], fault: :no_card(:down), last_open: none }
+  expect outcome == Rehearsal { way: [1], fault: :no_card(:down) }
 }
 
 test "a way begins with the numbers that it's given, and goes on with the lowest" {
   picked = Sum { terms: [Term { amount: :chosen(0) }] }
   steps = [choose(Sum.of(1), Sum.of(3)), :cut(picked), choose(picked, Sum.of(2))]
-  expect rehearsal(steps).1 == Rehearsal { way: [1, 1, 1], fault: none, last_open: 2 }
-  expect rehearsal(steps, [2]).1 == Rehearsal { way: [2, 2, 2], fault: none, last_open: 0 }
-  expect rehearsal(steps, [3]).1
-    == Rehearsal { way: [3], fault: :packet_too_large(3), last_open: none }
+  expect rehearsal(steps).1 == Rehearsal { way: [1, 1, 1], fault: none }
+  expect rehearsal(steps, :lowest_after([2])).1 == Rehearsal { way: [2, 2, 2], fault: none }
+  expect rehearsal(steps, :lowest_after([3])).1
+    == Rehearsal { way: [3], fault: :packet_too_large(3) }
 }
 
 test "a likely number is taken only when it's asked for, and later sums and ranges use it" {
   picked = Sum { terms: [Term { amount: :chosen(0) }] }
   steps = [choose(Sum.of(1), Sum.of(2), 2), :cut(picked), choose(picked, Sum.of(5))]
-  expect rehearsal(steps, picking: :likely).1.way == [2, 2, 2]
-  expect rehearsal(steps, picking: :lowest).1.way == [1, 1, 1]
+  expect rehearsal(steps, :likely).1.way == [2, 2, 2]
+  expect rehearsal(steps, :lowest_after([])).1.way == [1, 1, 1]
 }
 
 test "a likely number may be either end of its range" {
   likely = each(2, 4)
-  (_, outcome) = rehearsal([choose(Sum.of(2), Sum.of(4), likely)], picking: :likely)
+  (_, outcome) = rehearsal([choose(Sum.of(2), Sum.of(4), likely)], :likely)
   expect outcome.way == [likely] and outcome.fault is none
 }
 
 test "a likely number outside its range is a fault, but only if it's asked for" {
   likely = each(1, 5, Int.max_value())
   steps = [choose(Sum.of(2), Sum.of(4), likely)]
-  (seen, outcome) = rehearsal(steps, picking: :likely)
+  (seen, outcome) = rehearsal(steps, :likely)
   expect seen.is_empty() and outcome.fault == :outside_range(likely, 2, 4)
-  expect rehearsal(steps, picking: :lowest).1.fault is none
+  expect rehearsal(steps, :lowest_after([])).1.fault is none
 }

@@ -23,8 +23,10 @@ pub data Trick { start: Deck, lines: List<Line> }
 
 pub fn Trick.has_choice(self) -> Bool { @lines.any(line => line.step is :choose(_)) }
 
-// Which number a choice takes in a rehearsal. One with no likely number always takes its lowest.
-pub type Picking = lowest | likely
+// Which numbers the choices take in a rehearsal.
+pub type Picking =
+  | lowest_after(begun: [Int])  // the first steps take these numbers, and the rest their lowest
+  | likely                      // each takes its number after `say`, or else its lowest
 
 // Why a step doesn't work.
 pub type Fault =

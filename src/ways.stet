@@ -1,9 +1,8 @@
 // Tries every way that the spectator could choose. trick.stet says how a way is written.
 import ./meaning {
-  can_happen, cards_after, highest_next, last_open_in, likely_way_from, lowest_next,
-  lowest_way_from, next_works,
+  can_happen, cards_after, highest_next, likely_way_from, lowest_next, lowest_way_from, next_works,
 }
-import ./rehearsal { rehearse }
+import ./rehearsal { Rehearsal, rehearse }
 import ./trick { Choice, Step, Trick }
 
 part proofs/ways, proofs/say
@@ -125,17 +124,37 @@ pub fn try_all(trick: Trick, limit: Size) -> Finding {
 
     // The way that's rehearsed is the first of those that remain.
     proof lowest_way_comes_first(trick, begun)
-    rehearsal = rehearse(trick, begun, :lowest, (_, _, _) => {})
+    (rehearsal, last_open) = try_lowest_way(trick, begun)
     proof raising_gives_the_next(trick, rehearsal.way)
     if rehearsal.fault is not none { return :first_failure(rehearsal.way) }
 
     // The last choice that can go higher does. Those after it start again, since their ranges may
     // depend on it.
-    at = rehearsal.last_open else return :all_work(tried + 1)
+    at = last_open else return :all_work(tried + 1)
     begun = rehearsal.way
     begun.truncate(at + 1)
     begun[at] += 1
   }
 
   :too_many
+}
+
+// Rehearses the lowest way that begins with these numbers. Also returns the index of its last step
+// that could have taken a higher number.
+fn try_lowest_way(trick: Trick, begun: [Int]) -> (Rehearsal, Size?) {
+  proved require can_happen(trick, begun)
+  spec way = lowest_way_from(trick, begun)
+  claim result.0.way == way and (result.0.fault is none) == (way.size == trick.lines.size)
+  claim result.1 == last_open_in(trick, way)
+
+  var last_open: Size? = none
+  spec var steps_done = 0
+  rehearsal = rehearse(trick, :lowest_after(begun), (taken, _) => {
+    invariant 0 <= steps_done <= way.size and last_open == last_open_in(trick, way[..steps_done])
+
+    if taken.number < taken.highest { last_open = taken.at }
+    spec steps_done += 1
+  })
+
+  (rehearsal, last_open)
 }

@@ -15,6 +15,15 @@ fn choose(low: Sum, high: Sum, likely: Count? = none) -> Step {
 fn total(amounts: [Amount]) -> Sum { Sum { terms: amounts.map(amount => Term { amount }) } }
 fn up_to(high: Int) -> Step { choose(Sum.of(1), Sum.of(high)) }
 
+test "the last step that could go higher is found, unless each took its highest" {
+  picked = total([:chosen(0)])
+  trick = trick_of([up_to(3), :cut(picked), choose(picked, Sum.of(2))])
+  expect try_lowest_way(trick, []).1 == 2
+  expect try_lowest_way(trick, [2]).1 == 0
+  expect try_lowest_way(trick, [3]).1 is none
+  expect try_lowest_way(trick_of([:cut(Sum.of(1)), :cut(Sum.of(each(1, 4)))]), []).1 is none
+}
+
 test "every way is counted, even when a range depends on an earlier choice" {
   expect try_all(trick_of([]), 100) == :all_work(1)
   expect try_all(trick_of([up_to(2), up_to(1), up_to(3)]), 100) == :all_work(6)

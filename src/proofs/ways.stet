@@ -18,6 +18,15 @@ proof fn lowest_way_comes_first(trick: Trick, done: [Int]) {
   }
 }
 
+// The index of the last step that could have taken a higher number.
+spec fn last_open_in(trick: Trick, done: [Int]) -> Int? {
+  claim if result is some(at) { 0 <= at < done.size }
+
+  number = done.last() else return none
+  earlier = done[..done.size - 1]
+  if number < highest_next(trick, earlier) { earlier.size } else { last_open_in(trick, earlier) }
+}
+
 proof fn raising_gives_the_next(trick: Trick, way: [Int]) {
   require can_happen(trick, way)
   decreases way.size
