@@ -6,6 +6,8 @@ import ./splitting { plain_text, words_of }
 import ./sum { Amount, Count, Sum, Term }
 import ./trick { Choice, Line, Reveal, Step, Trick }
 
+part script/cards, script/choices, script/sums
+
 pub type ScriptError = malformed(line_number: Int, reason: Text) | no_deck
 
 // What's wrong with a line.
@@ -17,14 +19,6 @@ type Scope { deck_size: Count, names: read Map<Text, Chosen> }
 spec fn Scope.known(self) -> notation.Known {
   notation.Known { deck_size: @deck_size, names: SpecMap.of(@names) }
 }
-
-// A word that has sums in it, and what an error should say was expected there.
-type Operand { word: Str, expected: Str }
-
-fn Operand.mismatch(self) -> Text { "expected {@expected}, but found `{@word}`" }
-
-const signs = ascii_set("+-")
-const marks = ascii_set("^[]")
 
 // Reads a whole script, or fails at its first malformed line.
 pub fn parse(source: [u8]) -> Trick { parse_lines(plain_text(source).lines()) }
@@ -120,53 +114,6 @@ fn add_name(edit names: Map<Text, Chosen>, chosen: Chosen) {
   names[chosen.spelling.lower_ascii()] = chosen
 }
 
-fn refuse(reason: Str) -> never { fail Mistake { reason } }
-
-// The notation is all visible ASCII. Any other character may not show, or may look like a letter,
-// so a line that has one can seem right. Returns a sentence to add to its error, or else "".
-fn stray_character_advice(words: [Str]) -> Text {
-  stray = words.join("").chars.first_where(char => char is not '!'..='~') else return ""
-
-  // UTF-16 is full of zero bytes, and U+FFFD stands for bytes that aren't UTF-8.
-  if stray is '\u{0}' | '\u{FFFD}' { return ". Check that the script is saved as UTF-8" }
-
-  code = Int(stray).hex(4).upper_ascii()
-  ". Retype the line, since it has a character that isn't in the notation (U+{code})"
-}
-
-fn parse_deck(words: [Str]) -> List<Placed> {
-  claim succeeds == notation.lists_cards(words)
-  claim if succeeds { result == words.flat_map(notation.placed_by) }
-
-  if words.is_empty() { refuse("a deck needs cards, as in `deck AS 2H 3C`") }
-  words.flat_map(word => {
-    (cards, facing) = parse_cards(word)
-    cards.map(card => Placed { card, facing: facing else :down })
-  })
-}
-
-// Reads one card, or a run such as AH..KH.
-fn parse_cards(word: Str) -> (List<Card>, Facing?) {
-  claim succeeds == (notation.cards_of(word) is not none)
-  claim if succeeds {
-    notation.cards_of(word) == result.0 and notation.mark_of(word) == result.1
-  }
-
-  (facing, codes) = split_facing(word)
-  (from, some(to)) = codes.cut_text("..") else return ([parse_card(word).0], facing)
-  if Card.from_code(from) is some(first)
-      and Card.from_code(to) is some(last)
-      and run(first, last) is some(cards) {
-    return (cards, facing)
-  }
-
-  if codes.bytes.find_in(marks) is not none {
-    refuse("a run takes one mark, as in ^AS..3S or [AS..3S], but found `{word}`")
-  }
-
-  refuse("expected a run within one suit, such as AH..KH, but found `{word}`")
-}
-
 // No move changes the deck's size, so `all` and `bottom` can be turned into numbers here.
 fn parse_step(keyword: Str, operands: [Str], scope: Scope) -> Step {
   claim succeeds == (notation.step_of(keyword, operands, scope.known()) is not none)
@@ -192,60 +139,6 @@ fn parse_step(keyword: Str, operands: [Str], scope: Scope) -> Step {
   }
 }
 
-fn is_name(word: Str) -> Bool {
-  claim result == notation.is_name(word)
-
-  not word.is_empty()
-    and word.bytes.all(byte => byte.is_letter())
-    and word.lower_ascii() is not "all" | "top" | "bottom" | "firstdown" | "firstup"
-}
-
-fn check_new_name(word: Str, scope: Scope) {
-  if not is_name(word) {
-    refuse(
-      "expected a name, made of letters and other than all, top, bottom, firstdown or firstup, "
-        + "but found `{word}`"
-    )
-  }
-
-  earlier = scope.names.get(word.lower_ascii()) else return
-  refuse("`{earlier.spelling}` was already chosen, on line {earlier.line_number}")
-}
-
-fn parse_choice(operands: [Str], scope: Scope) -> Step {
-  claim succeeds == (notation.choice_of(operands, scope.known()) is not none)
-  claim if succeeds { notation.choice_of(operands, scope.known()) == result }
-
-  has_say = operands.size > 2 and operands[2].equals_no_case_ascii("say")
-  if operands.size != 2 and not has_say {
-    refuse("a choice takes a name and a range, as in `choose a 1..all`")
-  }
-
-  check_new_name(operands[0], scope)
-  (low, high) = parse_range(operands[1], scope)
-  likely: Count? = if has_say { parse_likely(operands[3..]) } else { none }
-  :choose(Choice { name: operands[0], low, high, likely })
-}
-
-// Reads the words after `say`.
-fn parse_likely(words: [Str]) -> Count {
-  [word] = words else refuse("`say` takes one number, as in `choose a 1..all say 3`")
-  if not is_number(word) {
-    refuse("expected digits alone after `say`, but found `{word}`")
-  }
-
-  parse_count(word, counts_cards: false)
-}
-
-fn parse_range(word: Str, scope: Scope) -> (Sum, Sum) {
-  claim succeeds == (notation.range_of(word, scope.known()) is not none)
-  claim if succeeds { notation.range_of(word, scope.known()) == result }
-
-  operand = Operand { word, expected: "a range, such as 1..all" }
-  (low, some(high)) = word.cut_text("..") else refuse(operand.mismatch())
-  (parse_sum(low, operand, scope), parse_sum(high, operand, scope))
-}
-
 // A heading gives its step's number, unless the line already says so plainly.
 fn label_for(word: Str) -> Text? {
   claim result == notation.label_of(word)
@@ -255,90 +148,16 @@ fn label_for(word: Str) -> Text? {
   if is_plain { none } else { "{word}" }
 }
 
-fn parse_position(word: Str, scope: Scope) -> Sum {
-  match word.lower_ascii() {
-    "top" => Sum.of(1)
-    "bottom" => Sum.of(scope.deck_size)
-    else => parse_sum(word, Operand { word, expected: "a position, `top` or `bottom`" }, scope)
-  }
-}
+fn refuse(reason: Str) -> never { fail Mistake { reason } }
 
-fn parse_sum(text: Str, operand: Operand, scope: Scope) -> Sum {
-  claim succeeds == (notation.sum_of(text, scope.known()) is not none)
-  claim if succeeds { notation.sum_of(text, scope.known()) == result }
+// The notation is all visible ASCII. Any other character may not show, or may look like a letter,
+// so a line that has one can seem right. Returns a sentence to add to its error, or else "".
+fn stray_character_advice(words: [Str]) -> Text {
+  stray = words.join("").chars.first_where(char => char is not '!'..='~') else return ""
 
-  // Most sums are one term, and a long script is read faster if those aren't split.
-  if text.bytes.find_in(signs) is none {
-    return Sum { terms: [Term { amount: parse_amount(text, operand, scope) }] }
-  }
+  // UTF-16 is full of zero bytes, and U+FFFD stands for bytes that aren't UTF-8.
+  if stray is '\u{0}' | '\u{FFFD}' { return ". Check that the script is saved as UTF-8" }
 
-  joins = text.bytes.filter(byte => signs.has(byte))
-  var terms = List<Term>()
-  for at, word in text.split_in(signs) {
-    amount = parse_amount(word, operand, scope)
-    terms.push(Term { amount, is_subtracted: at > 0 and joins[at - 1] == '-' })
-  }
-
-  Sum { terms }
-}
-
-fn parse_amount(word: Str, operand: Operand, scope: Scope) -> Amount {
-  claim succeeds == (notation.amount_of(word, scope.known()) is not none)
-  claim if succeeds { notation.amount_of(word, scope.known()) == result }
-
-  if is_number(word) {
-    return :number(parse_count(word, counts_cards: word == operand.word))
-  }
-
-  match word.lower_ascii() {
-    "all" => :number(scope.deck_size)
-    "firstdown" => :first(:down)
-    "firstup" => :first(:up)
-    else => {
-      if scope.names.get(word.lower_ascii()) is some(chosen) { return :chosen(chosen.at) }
-      advice = if is_name(word) { ". No earlier line chooses `{word}`" } else { "" }
-      refuse(operand.mismatch() + advice)
-    }
-  }
-}
-
-fn is_number(word: Str) -> Bool {
-  not word.is_empty() and word.bytes.all(byte => byte.is_digit())
-}
-
-fn parse_count(digits: Str, counts_cards: Bool) -> Count {
-  proved require is_number(digits)
-  claim succeeds == (notation.count_of(digits) is not none)
-  claim if succeeds { notation.count_of(digits) == result }
-
-  number = digits.to_int() else {
-    if counts_cards { refuse("{digits} is more cards than the deck holds") }
-    refuse("{digits} is too large to work with")
-  }
-
-  Count.of(number) else refuse("cards are counted from 1, so {digits} is too small")
-}
-
-// Takes the mark for a facing off a word, if it has one.
-fn split_facing(word: Str) -> (Facing?, Str) {
-  claim (result.0, result.1.bytes) == notation.mark_and_rest(word)
-
-  if word.strip_prefix("^") is some(code) { return (:up, code) }
-  if word.strip_prefix("[") is some(rest) and rest.strip_suffix("]") is some(code) {
-    return (:down, code)
-  }
-
-  (none, word)
-}
-
-fn parse_card(word: Str) -> (Card, Facing?) {
-  claim succeeds == (notation.card_of(word) is not none)
-  claim if succeeds {
-    notation.card_of(word) == result.0 and notation.mark_of(word) == result.1
-  }
-
-  (facing, code) = split_facing(word)
-  card =
-    Card.from_code(code) else refuse("expected a card, such as AS, 10H or JK, but found `{word}`")
-  (card, facing)
+  code = Int(stray).hex(4).upper_ascii()
+  ". Retype the line, since it has a character that isn't in the notation (U+{code})"
 }

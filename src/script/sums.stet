@@ -1,0 +1,73 @@
+// Reads numbers, sums and positions.
+part of script
+
+const signs = ascii_set("+-")
+
+// A word that has sums in it, and what an error should say was expected there.
+type Operand { word: Str, expected: Str }
+
+fn Operand.mismatch(self) -> Text { "expected {@expected}, but found `{@word}`" }
+
+fn parse_position(word: Str, scope: Scope) -> Sum {
+  match word.lower_ascii() {
+    "top" => Sum.of(1)
+    "bottom" => Sum.of(scope.deck_size)
+    else => parse_sum(word, Operand { word, expected: "a position, `top` or `bottom`" }, scope)
+  }
+}
+
+fn parse_sum(text: Str, operand: Operand, scope: Scope) -> Sum {
+  claim succeeds == (notation.sum_of(text, scope.known()) is not none)
+  claim if succeeds { notation.sum_of(text, scope.known()) == result }
+
+  // Most sums are one term, and a long script is read faster if those aren't split.
+  if text.bytes.find_in(signs) is none {
+    return Sum { terms: [Term { amount: parse_amount(text, operand, scope) }] }
+  }
+
+  joins = text.bytes.filter(byte => signs.has(byte))
+  var terms = List<Term>()
+  for at, word in text.split_in(signs) {
+    amount = parse_amount(word, operand, scope)
+    terms.push(Term { amount, is_subtracted: at > 0 and joins[at - 1] == '-' })
+  }
+
+  Sum { terms }
+}
+
+fn parse_amount(word: Str, operand: Operand, scope: Scope) -> Amount {
+  claim succeeds == (notation.amount_of(word, scope.known()) is not none)
+  claim if succeeds { notation.amount_of(word, scope.known()) == result }
+
+  if is_number(word) {
+    return :number(parse_count(word, counts_cards: word == operand.word))
+  }
+
+  match word.lower_ascii() {
+    "all" => :number(scope.deck_size)
+    "firstdown" => :first(:down)
+    "firstup" => :first(:up)
+    else => {
+      if scope.names.get(word.lower_ascii()) is some(chosen) { return :chosen(chosen.at) }
+      advice = if is_name(word) { ". No earlier line chooses `{word}`" } else { "" }
+      refuse(operand.mismatch() + advice)
+    }
+  }
+}
+
+fn is_number(word: Str) -> Bool {
+  not word.is_empty() and word.bytes.all(byte => byte.is_digit())
+}
+
+fn parse_count(digits: Str, counts_cards: Bool) -> Count {
+  proved require is_number(digits)
+  claim succeeds == (notation.count_of(digits) is not none)
+  claim if succeeds { notation.count_of(digits) == result }
+
+  number = digits.to_int() else {
+    if counts_cards { refuse("{digits} is more cards than the deck holds") }
+    refuse("{digits} is too large to work with")
+  }
+
+  Count.of(number) else refuse("cards are counted from 1, so {digits} is too small")
+}
