@@ -122,11 +122,11 @@ fn parse_step(keyword: Str, operands: [Str], scope: Scope) -> Step {
   match keyword.lower_ascii() {
     "cut" => {
       [word] = operands else refuse("a cut takes one number, as in `cut 3`")
-      :cut(parse_sum(word, Operand { word, expected: "a number of cards" }, scope))
+      :cut(parse_operand(word, "a number of cards", scope))
     }
     "turnover" => {
       [word] = operands else refuse("a turnover takes one number or `all`, as in `turnover 3`")
-      :turn_over(parse_sum(word, Operand { word, expected: "a number of cards or `all`" }, scope))
+      :turn_over(parse_operand(word, "a number of cards or `all`", scope))
     }
     "reveal" => {
       [position, word] =

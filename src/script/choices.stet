@@ -52,5 +52,5 @@ fn parse_likely(words: [Str]) -> Count {
     refuse("expected digits alone after `say`, but found `{word}`")
   }
 
-  parse_count(word, counts_cards: false)
+  parse_count(word)
 }

@@ -12,10 +12,25 @@ fn parse_position(word: Str, scope: Scope) -> Sum {
   match word.lower_ascii() {
     "top" => Sum.of(1)
     "bottom" => Sum.of(scope.deck_size)
-    else => parse_sum(word, Operand { word, expected: "a position, `top` or `bottom`" }, scope)
+    else => parse_operand(word, "a position, `top` or `bottom`", scope)
   }
 }
 
+// Reads a word that's one sum: the size of a packet, or a position.
+fn parse_operand(word: Str, expected: Str, scope: Scope) -> Sum {
+  claim succeeds == (notation.sum_of(word, scope.known()) is not none)
+  claim if succeeds { notation.sum_of(word, scope.known()) == result }
+
+  // A number by itself has to be within the deck, so the error for a huge one can say that. In a
+  // longer sum or a choice, a number may be above the deck's size.
+  if is_number(word) {
+    return Sum.of(parse_count(word, if_huge: "more cards than the deck holds"))
+  }
+
+  parse_sum(word, Operand { word, expected }, scope)
+}
+
+// Reads `text`, which is the operand's word or one end of a range. An error quotes the whole word.
 fn parse_sum(text: Str, operand: Operand, scope: Scope) -> Sum {
   claim succeeds == (notation.sum_of(text, scope.known()) is not none)
   claim if succeeds { notation.sum_of(text, scope.known()) == result }
@@ -39,9 +54,7 @@ fn parse_amount(word: Str, operand: Operand, scope: Scope) -> Amount {
   claim succeeds == (notation.amount_of(word, scope.known()) is not none)
   claim if succeeds { notation.amount_of(word, scope.known()) == result }
 
-  if is_number(word) {
-    return :number(parse_count(word, counts_cards: word == operand.word))
-  }
+  if is_number(word) { return :number(parse_count(word)) }
 
   match word.lower_ascii() {
     "all" => :number(scope.deck_size)
@@ -59,15 +72,12 @@ fn is_number(word: Str) -> Bool {
   not word.is_empty() and word.bytes.all(byte => byte.is_digit())
 }
 
-fn parse_count(digits: Str, counts_cards: Bool) -> Count {
+// `if_huge` is what an error calls a number that doesn't fit in an Int.
+fn parse_count(digits: Str, if_huge: Str = "too large to work with") -> Count {
   proved require is_number(digits)
   claim succeeds == (notation.count_of(digits) is not none)
   claim if succeeds { notation.count_of(digits) == result }
 
-  number = digits.to_int() else {
-    if counts_cards { refuse("{digits} is more cards than the deck holds") }
-    refuse("{digits} is too large to work with")
-  }
-
+  number = digits.to_int() else refuse("{digits} is {if_huge}")
   Count.of(number) else refuse("cards are counted from 1, so {digits} is too small")
 }
