@@ -62,6 +62,7 @@ fn parse_lines(texts: [Str]) -> Trick {
 
   var cards = List<Placed>(), lines = List<Line>(), names = Map<Text, Chosen>()
   for index, text in texts {
+    invariant notation.first_lines_are_valid(texts, index)
     invariant cards == notation.listed_cards(texts[..index])
     invariant if cards.is_empty() {
       every earlier in texts[..index] { words_of(earlier).is_empty() }
@@ -75,24 +76,18 @@ fn parse_lines(texts: [Str]) -> Trick {
 
     number = index + 1
     words = words_of(text)
-    first = words.first() else continue
+    keyword = words.first() else continue
     {
-      if first.equals_no_case_ascii("deck") {
+      if keyword.equals_no_case_ascii("deck") {
         if not lines.is_empty() { refuse("the whole deck has to come before the first step") }
         cards.append(parse_deck(words[1..]))
       } else {
-        deck_size = Count.of(cards.size)
-          else refuse("expected the deck first, as in `deck AS 2H 3C`, but found `{first}`")
-        step = parse_step(first, words[1..], Scope { deck_size, names })
-        prove (step is :choose(_)) == (words[0].lower_ascii() == "choose")
-        prove words.size >= 2
-        prove lines.size == notation.step_numbers(texts, index).size
-        if step is :choose(_) {
+        line = parse_step_line(number, words, cards.size, names)
+        if line.step is :choose(_) {
           add_name(edit names, Chosen { at: lines.size, line_number: number, spelling: words[1] })
         }
 
-        prove identical(SpecMap.of(names), notation.names_chosen(texts, index + 1))
-        lines.push(Line { number, text: words.join(" "), heading_label: label_for(words[1]), step })
+        lines.push(line)
       }
     } catch Mistake { reason } {
       fail ScriptError.malformed(number, reason + stray_character_advice(words))
@@ -103,13 +98,26 @@ fn parse_lines(texts: [Str]) -> Trick {
   Trick { start: Deck(cards), lines }
 }
 
+fn parse_step_line(number: Int, words: [Str], card_count: Size, names: Map<Text, Chosen>) -> Line {
+  proved require words.size >= 1
+
+  // notation.names_chosen goes by a line's words, and parse_lines by its step. They agree.
+  claim if succeeds {
+    words.size >= 2 and (result.step is :choose(_)) == (words[0].lower_ascii() == "choose")
+  }
+
+  deck_size = Count.of(card_count)
+    else refuse("expected the deck first, as in `deck AS 2H 3C`, but found `{words[0]}`")
+  step = parse_step(words[0], words[1..], Scope { deck_size, names })
+  Line { number, text: words.join(" "), heading_label: label_for(words[1]), step }
+}
+
+// This is a function for the sake of its claim. The proof of parse_lines needs that fact, and
+// doesn't find it from an assignment in the loop.
 fn add_name(edit names: Map<Text, Chosen>, chosen: Chosen) {
   from chosen
-
-  claim identical(
-    SpecMap.of(names),
-    SpecMap.of(old names).with_entry(chosen.spelling.lower_ascii(), chosen),
-  )
+  spec key = chosen.spelling.lower_ascii()
+  claim identical(SpecMap.of(names), SpecMap.of(old names).with_entry(key, chosen))
 
   names[chosen.spelling.lower_ascii()] = chosen
 }

@@ -5,7 +5,9 @@ const marks = ascii_set("^[]")
 
 fn parse_deck(words: [Str]) -> List<Placed> {
   claim succeeds == notation.lists_cards(words)
-  claim if succeeds { result == words.flat_map(notation.placed_by) }
+  claim if succeeds {
+    result == words.flat_map(notation.placed_by) and not result.is_empty()
+  }
 
   if words.is_empty() { refuse("a deck needs cards, as in `deck AS 2H 3C`") }
   words.flat_map(word => {
