@@ -53,14 +53,13 @@ pub fn after_line(line: Line, number: Int, deck: Deck) -> Text {
   "line {line.number}: {line.text}{ending}\n{spread(deck)}\n"
 }
 
-// What ends the output for a trick that works. Only one with a choice has a count of ways.
-pub fn verdict(trick: Trick, ways_tried: Int?) -> Text {
-  count = ways_tried else return success(trick)
-  "Tried {count.with_noun("way", "ways")} of choosing.\n{success(trick)}"
+// What ends the output for a trick that has a choice, and works however it's made.
+pub fn success_in_every_way(trick: Trick, ways_tried: Int) -> Text {
+  "Tried {ways_tried.with_noun("way", "ways")} of choosing.\n{success(trick)}"
 }
 
 // The last line for a trick that works. One with no reveal mustn't look as if it had been checked.
-fn success(trick: Trick) -> Text {
+pub fn success(trick: Trick) -> Text {
   reveals = trick.lines.count(line => line.step is :reveal(_))
   if reveals == 0 {
     return "Every move is possible, but there's no reveal to check.\n"

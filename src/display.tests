@@ -25,8 +25,8 @@ test "success says how many reveals were checked" {
 
 test "the count of ways comes just above the last line" {
   trick = script.parse("deck AS\nchoose a 1..1")
-  expect verdict(trick, 1) == "Tried 1 way of choosing.\n{success(trick)}"
-  expect verdict(trick, 1326) == "Tried 1,326 ways of choosing.\n{success(trick)}"
+  expect success_in_every_way(trick, 1) == "Tried 1 way of choosing.\n{success(trick)}"
+  expect success_in_every_way(trick, 1326) == "Tried 1,326 ways of choosing.\n{success(trick)}"
 }
 
 test "an error names the choices so far, spelled as they were chosen" {
