@@ -9,11 +9,9 @@ type Operand { word: Str, expected: Str }
 fn Operand.mismatch(self) -> Text { "expected {@expected}, but found `{@word}`" }
 
 fn parse_position(word: Str, scope: Scope) -> Sum {
-  match word.lower_ascii() {
-    "top" => Sum.of(1)
-    "bottom" => Sum.of(scope.deck_size)
-    else => parse_operand(word, "a position, `top` or `bottom`", scope)
-  }
+  if word.equals_no_case_ascii("top") { return Sum.of(1) }
+  if word.equals_no_case_ascii("bottom") { return Sum.of(scope.deck_size) }
+  parse_operand(word, "a position, `top` or `bottom`", scope)
 }
 
 // Reads a word that's one sum: the size of a packet, or a position.
@@ -55,17 +53,13 @@ fn parse_amount(word: Str, operand: Operand, scope: Scope) -> Amount {
   claim if succeeds { notation.amount_of(word, scope.known()) == result }
 
   if is_number(word) { return :number(parse_count(word)) }
+  if word.equals_no_case_ascii("all") { return :number(scope.deck_size) }
+  if word.equals_no_case_ascii("firstdown") { return :first(:down) }
+  if word.equals_no_case_ascii("firstup") { return :first(:up) }
+  if scope.names.get(word.lower_ascii()) is some(chosen) { return :chosen(chosen.at) }
 
-  match word.lower_ascii() {
-    "all" => :number(scope.deck_size)
-    "firstdown" => :first(:down)
-    "firstup" => :first(:up)
-    else => {
-      if scope.names.get(word.lower_ascii()) is some(chosen) { return :chosen(chosen.at) }
-      advice = if is_name(word) { ". No earlier line chooses `{word}`" } else { "" }
-      refuse(operand.mismatch() + advice)
-    }
-  }
+  advice = if is_name(word) { ". No earlier line chooses `{word}`" } else { "" }
+  refuse(operand.mismatch() + advice)
 }
 
 fn is_number(word: Str) -> Bool {
