@@ -4,16 +4,10 @@ import ./helpers { legend, run_script }
 
 with scenarios
 
+const any_cut: [u8] = embed "../../examples/any-cut.trick"
+
 test "a trick that works in every way shows the first, and counts them" {
-  source = """
-    deck QH AS..7S
-    choose a 1..all-1
-    turnover a
-    choose b a+1..all
-    turnover b
-    reveal firstdown QH
-    """
-  expect run_script(source) == CommandResult {
+  expect run_script(any_cut) == CommandResult {
     stdout: legend
       + "start: 8 cards\n  1 | [QH]  [AS]  [2S]  [3S]  [4S]  [5S]  [6S]  [7S]\n\n"
       + "line 2: choose a 1..all-1 (a = 1)\n  1 | [QH]  [AS]  [2S]  [3S]  [4S]  [5S]  [6S]  [7S]\n\n"

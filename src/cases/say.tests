@@ -4,16 +4,10 @@ import ./helpers { legend, run_script, three_cards, three_cards_shown }
 
 with scenarios
 
+const likely_cut: [u8] = embed "../../examples/likely-cut.trick"
+
 test "the decks are printed with the numbers after `say`" {
-  source = """
-    deck QH AS..7S
-    choose a 1..all-1 say 3
-    turnover a
-    choose b a+1..all say 5
-    turnover b
-    reveal firstdown QH
-    """
-  expect run_script(source) == CommandResult {
+  expect run_script(likely_cut) == CommandResult {
     stdout: legend
       + "start: 8 cards\n  1 | [QH]  [AS]  [2S]  [3S]  [4S]  [5S]  [6S]  [7S]\n\n"
       + "line 2: choose a 1..all-1 say 3 (a = 3)\n  1 | [QH]  [AS]  [2S]  [3S]  [4S]  [5S]  [6S]  [7S]\n\n"

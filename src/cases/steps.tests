@@ -17,7 +17,7 @@ test "a trick that works prints the deck after each step" {
     }
 }
 
-test "the README's example works" {
+test "the README's first example works" {
   expect run_script(cut_deeper) == CommandResult {
     stdout: legend
       + "start: 8 cards\n  1 | [QH]  [AS]  [2S]  [3S]  [4S]  [5S]  [6S]  [7S]\n\n"
